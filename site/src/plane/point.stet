@@ -37,6 +37,8 @@ pub fn Point.limited_to(self, length: F64) -> Point {
 pub data Segment { from: Point, to: Point }
 
 pub fn Segment.at(self, share: F64) -> Point { @from + (@to - @from) * share }
+pub fn Segment.length(self) -> F64 { @from.distance_to(@to) }
+pub fn Segment.direction(self) -> Point { (@to - @from).unit() }
 
 // How far along the segment a point lies, from 0 beside its start to 1 beside its end.
 pub fn Segment.share_at(self, point: Point) -> F64 {

@@ -1,0 +1,79 @@
+// The shape of unloaded rubber, as a sheet of small triangles.
+import ../plane/point { Point, Segment }
+
+// Three nodes, in clockwise order.
+pub data Triangle { a: Int, b: Int, c: Int }
+
+// A side of a triangle, which lies to the right of it.
+pub data Edge { from: Int, to: Int }
+
+pub fn Triangle.corners(self) -> [Int; 3] { [@a, @b, @c] }
+
+pub fn Triangle.edges(self) -> [Edge; 3] {
+  [Edge { from: @a, to: @b }, Edge { from: @b, to: @c }, Edge { from: @c, to: @a }]
+}
+
+pub fn Triangle.area(self, nodes: [Point]) -> F64 {
+  (nodes[@b] - nodes[@a]).cross(nodes[@c] - nodes[@a]) / 2.0
+}
+
+pub fn Triangle.renumbered(self, number_of: fn(Int) -> Int) -> Triangle {
+  Triangle { a: number_of(@a), b: number_of(@b), c: number_of(@c) }
+}
+
+pub fn Edge.reversed(self) -> Edge { Edge { from: @to, to: @from } }
+
+pub fn Edge.segment(self, nodes: [Point]) -> Segment {
+  Segment { from: nodes[@from], to: nodes[@to] }
+}
+
+pub data Mesh { nodes: List<Point> = [], triangles: List<Triangle> = [] }
+
+// The edges that have rubber on one side only.
+pub fn Mesh.rim(self) -> List<Edge> {
+  var unpaired = Set<Edge>()
+  for triangle in @triangles {
+    for edge in triangle.edges() {
+      if not unpaired.swap_remove(edge.reversed()) { unpaired.add(edge) }
+    }
+  }
+
+  unpaired.keys()
+}
+
+// The nodes of each separate piece of rubber.
+pub fn Mesh.pieces(self) -> List<List<Int>> {
+  var leaders = List.filled_by(@nodes.size, node => node)
+  for triangle in @triangles {
+    leader = find_leader(edit leaders, triangle.a)
+    for node in [triangle.b, triangle.c] {
+      follower = find_leader(edit leaders, node)
+      leaders[follower] = leader
+    }
+  }
+
+  var pieces = Map<Int, List<Int>>()
+  for node in 0..@nodes.size {
+    pieces.get_or_insert(find_leader(edit leaders, node), []).push(node)
+  }
+
+  pieces.values()
+}
+
+// Follows a chain of leaders to its end, and shortens it on the way.
+fn find_leader(edit leaders: [Int], start: Int) -> Int {
+  var node = start
+  while leaders[node] != node {
+    leaders[node] = leaders[leaders[node]]
+    node = leaders[node]
+  }
+
+  node
+}
+
+// Adds a copy of another mesh, moved by `shift`.
+pub fn Mesh.add(edit self, other: Mesh, shift: Point) {
+  first = @nodes.size
+  @nodes.append(other.nodes.map(node => node + shift))
+  @triangles.append(other.triangles.map(triangle => triangle.renumbered(node => first + node)))
+}
