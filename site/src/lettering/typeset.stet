@@ -1,0 +1,78 @@
+// Sets a word on one baseline, with its letters tight but not touching, and casts it in rubber.
+import ../plane/point { Point }
+import ../plane/rect { Rect }
+import ../rubber/mesh { Mesh }
+import ../rubber/mold
+import ./outline { outline_of }
+import ./typeface { Glyph, Typeface }
+import ./word { Word }
+
+const letter_gap = 0.03
+const space_width = 0.25
+
+// A letter may reach this share of its width under or over its neighbor, as the A does in "VA".
+const deepest_tuck = 0.2
+
+// A short word is drawn larger, so it gets smaller triangles.
+table grain_for(length: Int) -> F64 {
+  0..=4 => 0.021
+  5..=7 => 0.027
+  else  => 0.034
+}
+
+// `slack` is how much narrower the word would be if its letters touched.
+pub data Casting { mesh: Mesh = Mesh {}, grain: F64, slack: F64 = 0.0 }
+
+pub fn cast_word(word: Word, face: Typeface) -> Casting {
+  var casting = Casting { grain: grain_for(word.characters.size) }, line = Line {}
+  for glyph in glyphs_for(word, face) {
+    rings = outline_of(glyph, casting.grain)
+    shift = line.add(rings.flat_map(ring => ring.points))
+    casting.mesh.add(mold.cast(rings, casting.grain), shift)
+  }
+
+  casting.slack = line.slack
+  casting
+}
+
+fn glyphs_for(word: Word, face: Typeface) -> List<Glyph> {
+  claim result.map(glyph => glyph.character) == word.characters
+
+  word.characters.map(character => face.glyph(character))
+}
+
+// The outlines that have been set so far, and the space that's due before the next.
+type Line { points: List<Point> = [], last: Rect = Rect {}, space: F64 = 0.0, slack: F64 = 0.0 }
+
+// Sets a letter after the others, and returns how far that moved it. A space has no points.
+fn Line.add(edit self, points: [Point]) -> Point {
+  if points.is_empty() {
+    @space += space_width
+    return Point {}
+  }
+
+  var shift = Point {}
+  if not @points.is_empty() {
+    shift.x = @tightest_shift(points) + @space
+    @slack += letter_gap + @space
+  }
+
+  placed = points.map(point => point + shift)
+  @space = 0.0
+  @last = Rect.around(placed)
+  @points.append(placed)
+  shift
+}
+
+fn Line.tightest_shift(self, points: [Point]) -> F64 {
+  bounds = Rect.around(points)
+  var shift = @last.right - bounds.left - deepest_tuck * min(bounds.width(), @last.width())
+  for placed in @points {
+    for point in points {
+      room = letter_gap * letter_gap - (placed.y - point.y).powi(2)
+      if room > 0.0 { shift = max(shift, placed.x - point.x + room.sqrt()) }
+    }
+  }
+
+  shift
+}
