@@ -1,0 +1,74 @@
+// How one triangle of rubber pushes back. This is corotated linear elasticity, written with complex
+// numbers, in units where the shear modulus is 1.
+import ../light/polariscope { Stress }
+import ../plane/point { Point }
+import ./mesh { Triangle }
+
+// A sheet of rubber thickens as it's squeezed, which gives it this resistance to a change of area.
+const bulk_modulus = 3.0
+
+// The stress-optic constant: the delay, in orders, for each unit of stress.
+pub const orders_per_stress = 26.0
+
+// `slope_b` is the gradient of the function that's 1 at corner b and 0 at the others.
+pub type Element {
+  pub readonly triangle: Triangle,
+  pub readonly area: F64,
+  slope_b: Point,
+  slope_c: Point,
+}
+
+pub fn Element.new(triangle: Triangle, nodes: [Point]) -> Element {
+  area = triangle.area(nodes)
+  Element {
+    triangle,
+    area,
+    slope_b: (nodes[triangle.a] - nodes[triangle.c]).turned() / (2.0 * area),
+    slope_c: (nodes[triangle.b] - nodes[triangle.a]).turned() / (2.0 * area),
+  }
+}
+
+// Any linear map takes z to `turn × size × z + skew × conjugate(z)`, where `turn` has a length
+// of 1.
+data Deformation { turn: Point, size: F64, skew: Point }
+
+inline fn Element.deformation(self, nodes: [Point]) -> Deformation {
+  to_b = nodes[@triangle.b] - nodes[@triangle.a]
+  to_c = nodes[@triangle.c] - nodes[@triangle.a]
+  across = to_b * @slope_b.x + to_c * @slope_c.x
+  down = to_b * @slope_b.y + to_c * @slope_c.y
+  similar = (across - down.turned()) * 0.5
+  size = similar.length()
+
+  // The tiny term only matters for a triangle that's been crushed to a dot.
+  Deformation { turn: similar * (1.0 / (size + 1e-30)), size, skew: (across + down.turned()) * 0.5 }
+}
+
+pub fn Element.push_back(self, nodes: [Point], edit forces: [Point]) {
+  shape = @deformation(nodes)
+  swelling = shape.turn * (bulk_modulus * (shape.size - 1.0))
+  across = (swelling + shape.skew) * (2.0 * @area)
+  down = (swelling - shape.skew).turned() * (2.0 * @area)
+  on_b = across * @slope_b.x + down * @slope_b.y
+  on_c = across * @slope_c.x + down * @slope_c.y
+  forces[@triangle.a] += on_b + on_c
+  forces[@triangle.b] -= on_b
+  forces[@triangle.c] -= on_c
+}
+
+pub fn Element.stress(self, nodes: [Point]) -> Stress {
+  shape = @deformation(nodes)
+  difference = shape.skew * shape.turn * (4.0 * orders_per_stress)
+  Stress { normal: difference.x, shear: difference.y }
+}
+
+// About the most force that a small move can bring on each corner, for each em that it moves.
+pub fn Element.stiffnesses(self) -> [F64; 3] {
+  scale = 3.0 * bulk_modulus * @area
+  slope_a = -@slope_b - @slope_c
+  [
+    scale * slope_a.length_squared(),
+    scale * @slope_b.length_squared(),
+    scale * @slope_c.length_squared(),
+  ]
+}
