@@ -1,0 +1,75 @@
+// Paints the rubber a pixel at a time. It's the stress that's blended across each triangle, and not
+// the color, so a band can be much finer than a triangle.
+import ../plane/point { Point }
+import ../plane/rect { Rect }
+import ../rubber/mesh { Triangle }
+import ./polariscope { Color, Polariscope, Stress }
+
+// The part of the screen that has rubber in it. Each pixel is its red, green, blue and opacity.
+pub data Picture { left: Int, top: Int, width: Int, height: Int, pixels: List<u8> }
+
+// `points` are where the nodes are on a screen of this width and height, in pixels.
+pub fn paint(
+  triangles: [Triangle],
+  points: [Point],
+  stresses: [Stress],
+  scope: Polariscope,
+  width: Size,
+  height: Size,
+) -> Picture {
+  var picture = blank(Rect.around(points), width, height, scope.backdrop)
+  for triangle in triangles { picture.fill(triangle, points, stresses, scope) }
+  picture
+}
+
+fn blank(bounds: Rect, screen_width: Size, screen_height: Size, color: Color) -> Picture {
+  left = bounds.left.to_int_clamped(0, screen_width)
+  top = bounds.top.to_int_clamped(0, screen_height)
+  width = bounds.right.ceil().to_int_clamped(left, screen_width) - left
+  height = bounds.bottom.ceil().to_int_clamped(top, screen_height) - top
+  var row = List<u8>(), pixels = List<u8>()
+  for _ in 0..width { row.extend([color.red, color.green, color.blue, 255]) }
+  pixels.reserve(row.size * height)
+  for _ in 0..height { pixels.extend(row) }
+  Picture { left, top, width, height, pixels }
+}
+
+// A pixel on the line between two triangles mustn't be rounded out of both.
+const overlap = 1e-9
+
+fn Picture.fill(
+  edit self,
+  triangle: Triangle,
+  points: [Point],
+  stresses: [Stress],
+  scope: Polariscope,
+) {
+  doubled_area = 2.0 * triangle.area(points)
+  if doubled_area == 0.0 { return }
+  first_pixel = Point(F64(@left) + 0.5, F64(@top) + 0.5)
+  a = points[triangle.a] - first_pixel
+  b = points[triangle.b] - first_pixel
+  c = points[triangle.c] - first_pixel
+  (slope_b, slope_c) = ((a - c).turned() / doubled_area, (b - a).turned() / doubled_area)
+  at_a = stresses[triangle.a]
+  (to_b, to_c) = (stresses[triangle.b] - at_a, stresses[triangle.c] - at_a)
+
+  bounds = Rect.around([a, b, c])
+  for y in next_pixel(bounds.top, @height)..next_pixel(bounds.bottom, @height) {
+    for x in next_pixel(bounds.left, @width)..next_pixel(bounds.right, @width) {
+      offset = Point(F64(x), F64(y)) - a
+      (share_b, share_c) = (offset.dot(slope_b), offset.dot(slope_c))
+      if share_b < -overlap or share_c < -overlap or share_b + share_c > 1.0 + overlap { continue }
+      @set(x, y, scope.color_of(at_a + to_b * share_b + to_c * share_c))
+    }
+  }
+}
+
+fn next_pixel(coordinate: F64, size: Int) -> Int { coordinate.ceil().to_int_clamped(0, size) }
+
+fn Picture.set(edit self, x: Int, y: Int, color: Color) {
+  at = 4 * (y * @width + x)
+  @pixels[at] = color.red
+  @pixels[at + 1] = color.green
+  @pixels[at + 2] = color.blue
+}
