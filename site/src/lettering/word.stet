@@ -4,8 +4,8 @@ import ./alphabet { can_cast }
 // Any more would be too small to see the bands in.
 pub const longest_word = 12
 
-pub type Word { pub readonly characters: List<Char> }
-  claim @characters.size <= longest_word and @characters.all(can_cast)
+pub data Word { characters: List<Char> }
+  where characters.size <= longest_word and characters.all(can_cast)
 
 pub type Refusal = too_long | no_mold(Char)
 

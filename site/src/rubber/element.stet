@@ -8,7 +8,7 @@ import ./mesh { Triangle }
 const bulk_modulus = 3.0
 
 // The stress-optic constant: the delay, in orders, for each unit of stress.
-pub const orders_per_stress = 26.0
+pub const orders_per_stress = 60.0
 
 // `slope_b` is the gradient of the function that's 1 at corner b and 0 at the others.
 pub type Element {

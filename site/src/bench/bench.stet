@@ -1,0 +1,62 @@
+// A word on the light table, with everything that's loading it.
+import ../lettering/typeface { Typeface }
+import ../lettering/typeset { cast_word }
+import ../lettering/word { Word }
+import ../plane/point { Point }
+import ../plane/rect { Rect }
+import ../rubber/body { Body, top_speed }
+import ../rubber/contact { Contacts, keep_inside, steps_per_search }
+import ./rig { Percent, jaws }
+
+// A tick is one search for contacts, and the steps that follow it.
+pub const ticks_per_second = 480
+
+pub type Bench {
+  pub readonly body: Body,
+  pub readonly walls: Rect,
+  pub load: Percent = 0,
+  pub aspect: F64 = 2.0,  // The screen's width over its height.
+  contacts: Contacts,
+  word_bounds: Rect,
+  slack: F64,
+}
+
+pub fn Bench.new(word: Word, face: Typeface) -> Bench {
+  casting = cast_word(word, face)
+  body = Body(casting.mesh, casting.grain)
+  word_bounds = Rect.around(body.positions)
+  Bench {
+    contacts: Contacts(body),
+    body,
+    walls: jaws(word_bounds, casting.slack, 0),
+    word_bounds,
+    slack: casting.slack,
+  }
+}
+
+// The part of the table that fills the screen.
+pub fn Bench.in_sight(self) -> Rect {
+  least = @word_bounds.grown(0.25, 0.3)
+  spare_width = least.height() * @aspect - least.width()
+  least.grown(max(spare_width, 0.0) / 2.0, max(-spare_width / @aspect, 0.0) / 2.0)
+}
+
+pub fn Bench.tick(edit self) {
+  wall_step = @wall_step()
+  @contacts.search(@body)
+  for _ in 0..steps_per_search {
+    @walls += wall_step
+    keep_inside(edit @body, @walls)
+    @contacts.push_apart(edit @body)
+    @body.step(Point {})
+  }
+}
+
+// The share of the way to their goal that the walls go in a step, if the rubber can keep ahead.
+const wall_easing = 0.002
+
+fn Bench.wall_step(self) -> Rect {
+  way = jaws(@word_bounds, @slack, @load) - @walls
+  farthest = max(way.left.abs(), way.top.abs())
+  way * min(wall_easing, top_speed * @body.grain / 4.0 / farthest)
+}

@@ -1,0 +1,38 @@
+// All that there is to see at one moment.
+import ../light/filters { Filters }
+import ../light/picture { Picture, paint }
+import ../light/polariscope { Polariscope }
+import ../plane/point { Point, Segment }
+import ../plane/rect { Rect }
+import ./bench { Bench }
+
+// A part of the apparatus.
+pub type Fitting = vise(Rect)
+
+// The picture is in pixels, and the rest is in ems. `backdrop` is a level of gray.
+pub data Frame {
+  in_sight: Rect,
+  backdrop: u8,
+  picture: Picture,
+  rim: List<Segment>,
+  fittings: List<Fitting>,
+}
+
+pub fn frame_of(bench: Bench, filters: Filters, width: Size, height: Size) -> Frame {
+  (in_sight, scope) = (bench.in_sight(), Polariscope(filters))
+  body = bench.body
+  scale = F64(width) / in_sight.width()
+  points = body.positions.map(point => (point - Point(in_sight.left, in_sight.top)) * scale)
+  Frame {
+    in_sight,
+    backdrop: scope.backdrop.green,
+    picture: paint(body.mesh.triangles, points, body.stresses(), scope, width, height),
+    rim: body.rim.map(edge => edge.segment(body.positions)),
+    fittings: fittings_of(bench),
+  }
+}
+
+fn fittings_of(bench: Bench) -> List<Fitting> {
+  if bench.body.positions.is_empty() { return [] }
+  [:vise(bench.walls)]
+}

@@ -1,0 +1,22 @@
+// The ways to load a whole word at once.
+import ../plane/rect { Rect }
+
+pub type Percent = Int where 0 <= it <= 100
+
+// An open vise stands this far clear of the word, and touches it at this share of the full load.
+const clearance = 0.1
+const first_touch = 0.1
+
+// The share of the word's width and height that a closed vise takes away.
+const most_narrowing = 0.14
+const most_flattening = 0.1
+
+// Where the vise's four jaws stand. `slack` is the room that there is between the letters.
+pub fn jaws(word: Rect, slack: F64, load: Percent) -> Rect {
+  share = F64(load) / 100.0
+  open = word.grown(clearance, clearance)
+  snug = word.grown(-slack / 2.0, 0.0)
+  closed = snug.grown(-snug.width() * most_narrowing / 2.0, -snug.height() * most_flattening / 2.0)
+  if share < first_touch { return open + (snug - open) * (share / first_touch) }
+  snug + (closed - snug) * ((share - first_touch) / (1.0 - first_touch))
+}

@@ -1,0 +1,75 @@
+// Draws a frame on the canvas. All color is in the frame's picture. What's added here is gray.
+import browser
+import ../bench/frame { Fitting, Frame }
+import ../light/picture { Picture }
+import ../plane/point { Point, Segment }
+import ../plane/rect { Rect }
+
+type Pen = CanvasRenderingContext2D
+
+fn gray(level: Int, opacity: F64 = 1.0) -> Text { "rgb({level} {level} {level} / {opacity})" }
+
+pub fn draw(pen: CanvasRenderingContext2D, frame: Frame) {
+  pen.reset_transform()
+  pen.fill_style = gray(frame.backdrop)
+  pen.fill_rect(0, 0, pen.canvas.width, pen.canvas.height)
+  draw_picture(pen, frame.picture)
+
+  scale = F64(pen.canvas.width) / frame.in_sight.width()
+  pen.scale(scale, scale)
+  pen.translate(-frame.in_sight.left, -frame.in_sight.top)
+
+  // A cut edge scatters a little light, which is how a dark letter can be found.
+  draw_lines(pen, frame.rim, max(0.004, 1.3 / scale), gray(112))
+  for fitting in frame.fittings { draw_fitting(pen, fitting, frame.in_sight) }
+}
+
+fn draw_picture(pen: Pen, picture: Picture) {
+  if picture.pixels.is_empty() { return }
+  image = ImageData(Uint8ClampedArray(picture.pixels), picture.width)
+  pen.put_image_data(image, picture.left, picture.top)
+}
+
+fn draw_fitting(pen: Pen, fitting: Fitting, in_sight: Rect) {
+  match fitting {
+    :vise(jaws) => draw_vise(pen, jaws, in_sight)
+  }
+}
+
+const jaw_thickness = 0.05
+
+fn draw_vise(pen: Pen, jaws: Rect, in_sight: Rect) {
+  middle = jaws.middle()
+  ends = [
+    Point(in_sight.left, middle.y),
+    Point(in_sight.right, middle.y),
+    Point(middle.x, in_sight.top),
+    Point(middle.x, in_sight.bottom),
+  ]
+
+  screws = ends.map(end => Segment { from: jaws.nearest_to(end), to: end })
+  draw_lines(pen, screws, 0.045, gray(34))
+  pen.set_line_dash([0.012, 0.014])
+  draw_lines(pen, screws, 0.065, gray(52))
+  pen.set_line_dash(List<F64>())
+
+  bars = jaws.grown(jaw_thickness / 2.0, jaw_thickness / 2.0)
+  pen.line_join = :round
+  for (share, level) in [(1.0, 84), (0.8, 44)] {
+    pen.line_width = jaw_thickness * share
+    pen.stroke_style = gray(level)
+    pen.stroke_rect(bars.left, bars.top, bars.width(), bars.height())
+  }
+}
+
+fn draw_lines(pen: Pen, lines: [Segment], width: F64, style: Str) {
+  pen.begin_path()
+  for line in lines {
+    pen.move_to(line.from.x, line.from.y)
+    pen.line_to(line.to.x, line.to.y)
+  }
+
+  pen.line_width = width
+  pen.stroke_style = style
+  pen.stroke()
+}
