@@ -1,5 +1,79 @@
 @import "stet/look";
 
-/* The build works out the page's colors from this one. `stet doc PAGE-PARTS.look` has the other settings, and the classes. */
-@palette { color: #2a5bd7 }
-canvas { display: block; width: 100%; height: 100dvh }
+/* The room is kept gray, so that the color on the screen is the rubber's. */
+@palette { color: #e8b04a; gray: neutral; buttons: ink }
+
+:root {
+  --gutter: clamp(0.9rem, 2.2vw, 2rem);
+  --serif: "Iowan Old Style", Palatino, Georgia, serif;
+}
+
+main {
+  display: flex;
+  flex-direction: column;
+  min-height: 100dvh;
+}
+
+main > header {
+  display: flex;
+  flex-wrap: wrap;
+  align-items: center;
+  justify-content: space-between;
+  gap: 0.6rem 2rem;
+  padding: 0.8rem var(--gutter);
+}
+
+h1 { margin: 0; font: italic 500 1.55rem/1.2 var(--serif) }
+hgroup p { margin: 0; font-size: 0.8rem; color: var(--muted-foreground) }
+
+.word { display: flex; flex: 0 1 30rem; align-items: center; gap: 0.6rem; min-width: 0 }
+.word input { flex: 1; min-width: 0; font-size: 1.2rem; font-weight: 700; letter-spacing: 0.05em }
+.word .segmented { flex: none }
+.face-serif { font-family: var(--serif) }
+.face-italic { font-family: var(--serif); font-style: italic }
+
+.stage {
+  position: relative;
+  flex: 1;
+  min-height: 16rem;
+  background: black;
+  border-block: 1px solid var(--border);
+}
+
+.stage canvas { position: absolute; width: 100%; height: 100%; touch-action: none }
+
+.notice {
+  position: absolute;
+  inset: 50% 1rem auto;
+  width: fit-content;
+  margin: 0 auto;
+  padding: 0.8rem 1.4rem;
+  translate: 0 -50%;
+  border-radius: var(--radius);
+  background: black;
+  font: italic 1.4rem var(--serif);
+  text-align: center;
+}
+
+.notice:empty { padding: 0 }
+
+.controls {
+  display: grid;
+  grid-template-columns: repeat(auto-fit, minmax(min(19rem, 100%), 1fr));
+  gap: 1.2rem 3rem;
+  padding: 1rem var(--gutter) 1.2rem;
+}
+
+.controls section { display: grid; align-content: start; gap: 0.55rem }
+
+.controls h2 {
+  margin: 0;
+  font-size: 0.7rem;
+  letter-spacing: 0.12em;
+  text-transform: uppercase;
+  color: var(--muted-foreground);
+}
+
+.slider { grid-template-columns: 4.8rem 1fr 2.5rem; align-items: center; gap: 0.5rem }
+.slider input { width: 100%; min-width: 0; accent-color: var(--foreground) }
+.reading { text-align: right; font-variant-numeric: tabular-nums; color: var(--muted-foreground) }

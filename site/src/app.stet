@@ -1,8 +1,21 @@
 import site
+import ./page/controls { LoadControls, WordControls }
 import ./page/stage { Stage }
 
 const config = site.Config { base: "./", wasm: ["site/src/engine"] }
 
 view Page() {
-  <main class="dark"><Stage/></main>
+  <main class="dark">
+    <header>
+      <hgroup>
+        <h1>"Letters Full of Rainbows"</h1>
+        <p>"Clear rubber between polarizing filters"</p>
+      </hgroup>
+      <WordControls/>
+    </header>
+    <Stage/>
+    <div class="controls">
+      <LoadControls/>
+    </div>
+  </main>
 }

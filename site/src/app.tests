@@ -1,5 +1,5 @@
-import test_tabs { open_tab, wait }
-import ./page/looking { is_vivid, scan }
+import test_tabs { css, open_tab, wait }
+import ./page/looking { canvas, is_dark, is_vivid, open_unloaded, scan }
 
 with test_tabs
 
@@ -7,4 +7,38 @@ test "the page opens on a word that's full of color" {
   tab = open_tab("/")
   wait(1s)
   expect scan(tab).count(is_vivid) > 10
+}
+
+test "a word is dark until it's squeezed, and dark again when it's let go" {
+  tab = open_unloaded("OK")
+  expect tab.name_of(canvas()) == "“OK” in clear rubber"
+  expect scan(tab).all(is_dark)
+  tab.type("Squeeze", "60")
+  wait(1s)
+
+  // So short a word takes up only the middle of the canvas.
+  expect tab.is_visible("60%") and scan(tab, from: 0.3, to: 0.7).count(is_vivid) > 5
+  tab.type("Squeeze", "0")
+  wait(6s)
+  expect scan(tab).all(is_dark)
+}
+
+test "text that can't be cast clears the table, and says why" {
+  tab = open_tab("/")
+  for (text, notice) in [
+    ("a虹", "There’s no mold for “虹”. Try Latin, Greek or Cyrillic letters."),
+    ("abcdefghijklm", "The table has room for 12 characters. Try a shorter word."),
+    (" ", "Type a word, and it will be cast in rubber."),
+    ("", "Type a word, and it will be cast in rubber."),
+  ] {
+    tab.type("Your word", text)
+    wait(100ms)
+    expect tab.texts(css(".notice")) == [notice] and tab.value("Your word") == text
+    expect scan(tab).all(color => color.r + color.g + color.b == 0)
+  }
+}
+
+test "a letter and its accent are cast together, even if they're typed apart" {
+  tab = open_unloaded("e\u{301}")
+  expect tab.name_of(canvas()) == "“e\u{301}” in clear rubber"
 }

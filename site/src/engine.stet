@@ -3,22 +3,35 @@ import ./bench/bench { Bench, ticks_per_second }
 import ./bench/frame { Frame, frame_of }
 import ./bench/rig { Percent }
 import ./lettering/typeface { Typeface }
-import ./lettering/word { Word }
+import ./lettering/word { Word, no_word }
 import ./light/filters { Filters }
 
 // Being unique, this stays in the Wasm's memory, and the page holds a handle to it.
 pub unique type Engine { bench: Bench, ticks_due: F64 = 0.0 }
 
-export fn start(word: Word, face: Typeface) -> Engine { Engine { bench: Bench(word, face) } }
+// Something that the player has done since the last frame.
+pub type Command = cast(word: Word, face: Typeface)
 
-export fn Engine.advance(edit self, load: Percent, aspect: F64, seconds: F64) {
-  @bench.load = load
-  @bench.aspect = aspect
+export fn start() -> Engine { Engine { bench: Bench(no_word, :sans) } }
+
+export fn Engine.obey(edit self, command: Command) {
+  match command {
+    :cast(word, face) => @bench = Bench(word, face)
+  }
+}
+
+// Lets time pass, and returns whether anything moved.
+export fn Engine.advance(edit self, load: Percent, aspect: F64, seconds: F64) -> Bool {
+  @bench.adjust(load, aspect)
+  if @bench.is_settled() { return false }
+
   @ticks_due += seconds * F64(ticks_per_second)
   while @ticks_due >= 1.0 {
     @bench.tick()
     @ticks_due -= 1.0
   }
+
+  true
 }
 
 export fn Engine.frame(self, filters: Filters, width: Size, height: Size) -> Frame {

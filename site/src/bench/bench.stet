@@ -14,11 +14,12 @@ pub const ticks_per_second = 480
 pub type Bench {
   pub readonly body: Body,
   pub readonly walls: Rect,
-  pub load: Percent = 0,
-  pub aspect: F64 = 2.0,  // The screen's width over its height.
+  load: Percent = 0,
+  aspect: F64 = 2.0,  // The screen's width over its height.
   contacts: Contacts,
   word_bounds: Rect,
   slack: F64,
+  still_ticks: Int = 0,
 }
 
 pub fn Bench.new(word: Word, face: Typeface) -> Bench {
@@ -33,6 +34,18 @@ pub fn Bench.new(word: Word, face: Typeface) -> Bench {
     slack: casting.slack,
   }
 }
+
+pub fn Bench.adjust(edit self, load: Percent, aspect: F64) {
+  if (load, aspect) == (@load, @aspect) { return }
+  @load = load
+  @aspect = aspect
+  @wake()
+}
+
+// Once nothing has moved for a while, there's no need to tick until something changes.
+pub fn Bench.is_settled(self) -> Bool { @still_ticks > ticks_per_second }
+
+fn Bench.wake(edit self) { @still_ticks = 0 }
 
 // The part of the table that fills the screen.
 pub fn Bench.in_sight(self) -> Rect {
@@ -50,6 +63,8 @@ pub fn Bench.tick(edit self) {
     @contacts.push_apart(edit @body)
     @body.step(Point {})
   }
+
+  @still_ticks = if @body.is_still() { @still_ticks + 1 } else { 0 }
 }
 
 // The share of the way to their goal that the walls go in a step, if the rubber can keep ahead.

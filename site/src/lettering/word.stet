@@ -7,6 +7,8 @@ pub const longest_word = 12
 pub data Word { characters: List<Char> }
   where characters.size <= longest_word and characters.all(can_cast)
 
+pub const no_word = Word { characters: [] }
+
 pub type Refusal = too_long | no_mold(Char)
 
 pub fn Word.read(text: Str) -> Word {

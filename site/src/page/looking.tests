@@ -1,5 +1,5 @@
 // Helps a page test to read the canvas. Places are given as shares of its width and height.
-import test_tabs { BrowserTab, TestColor, css }
+import test_tabs { BrowserTab, TestColor, css, open_tab, wait }
 
 pub fn canvas() -> Text { css("canvas") }
 
@@ -23,3 +23,12 @@ pub fn is_vivid(color: TestColor) -> Bool {
 
 // Black, or no brighter than the gray of a letter's edge.
 pub fn is_dark(color: TestColor) -> Bool { color.r == color.g == color.b and color.g <= 112 }
+
+// Opens the page with nothing loading a word.
+pub fn open_unloaded(word: Str) -> BrowserTab {
+  tab = open_tab("/")
+  tab.type("Squeeze", "0")
+  tab.type("Your word", word)
+  wait(100ms)
+  tab
+}

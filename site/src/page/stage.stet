@@ -1,9 +1,9 @@
 // The canvas, and the loop that keeps it moving.
 import browser
 import ../engine
-import ../lettering/word { Word }
-import ../light/filters { Filters }
+import ../lettering/word { longest_word }
 import ./draw { draw }
+import ./studio
 
 // Every pixel is worked out by the processor, so a very fine screen gets fewer than it has.
 const most_pixels = 1_600_000.0
@@ -13,15 +13,20 @@ const longest_frame_ms = 25.0
 
 fn animate(canvas: HTMLCanvasElement) {
   pen = canvas.get_context("2d", alpha: false) else return
-  var running = engine.start(Word { characters: ['P', 'R', 'I', 'S', 'M'] }, :sans)
+  var simulation = engine.start()
+  var drawn_with = (studio.filters, 0, 0)
   var last_frame = await Window.next_frame()
   loop {
     now = await Window.next_frame()
     seconds = min(now - last_frame, longest_frame_ms) / 1000.0
     last_frame = now
     (width, height) = fit(canvas)
-    running.advance(50, F64(width) / F64(height), seconds)
-    draw(pen, running.frame(Filters {}, width, height))
+    for command in studio.take_commands() { simulation.obey(command) }
+    has_moved = simulation.advance(studio.load, F64(width) / F64(height), seconds)
+    if has_moved or drawn_with != (studio.filters, width, height) {
+      draw(pen, simulation.frame(studio.filters, width, height))
+      drawn_with = (studio.filters, width, height)
+    }
   }
 }
 
@@ -37,5 +42,22 @@ fn fit(canvas: HTMLCanvasElement) -> (Size, Size) {
 }
 
 pub view Stage() {
-  <canvas role="img" aria-label="A word in clear rubber" on.mount={await animate(element)}></canvas>
+  live notice = match studio.refusal {
+    some(:too_long) => "The table has room for {longest_word} characters. Try a shorter word."
+    some(:no_mold(character)) =>
+      "There’s no mold for “{character}”. Try Latin, Greek or Cyrillic letters."
+    none if studio.text.is_blank() => "Type a word, and it will be cast in rubber."
+    none => ""
+  }
+
+  <div class="stage">
+    <canvas
+      role="img"
+      aria-label={
+        if @notice.is_empty() { "“{studio.text}” in clear rubber" } else { "A bare light table" }
+      }
+      on.mount={await animate(element)}
+    ></canvas>
+    <p class="notice" role="status">{@notice}</p>
+  </div>
 }

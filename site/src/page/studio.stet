@@ -1,0 +1,46 @@
+// What the player has chosen, and what the simulation has yet to hear of.
+import browser
+import ../bench/rig { Percent }
+import ../engine { Command }
+import ../lettering/typeface { Typeface }
+import ../lettering/word { Refusal, Word, no_word }
+import ../light/filters { Filters }
+
+pub var text = "PRISM"
+pub var face = Typeface.sans
+pub var load: Percent = 55
+pub var filters = Filters {}
+
+// Why the text couldn't be cast.
+pub var refusal: Refusal? = none
+
+var commands: List<Command> = []
+
+task cast_first_word { recast() }
+
+// Casts the word afresh. Refused text leaves the table bare, so that it never shows another word.
+pub fn recast() {
+  @refusal = none
+
+  // Some keyboards send a letter and its accent as two characters.
+  word = Word.read(String.normalize(@text, :nfc)) catch why {
+    @refusal = why
+    no_word
+  }
+
+  @commands = [:cast(word, @face)]
+}
+
+pub fn set_text(typed: Str) {
+  @text = typed
+  recast()
+}
+
+pub fn set_face(chosen: Typeface) {
+  @face = chosen
+  recast()
+}
+
+pub fn set_load(percent: Percent) { @load = percent }
+
+pub fn take_commands() -> List<Command> { replace(edit @commands, []) }
