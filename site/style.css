@@ -77,3 +77,8 @@ hgroup p { margin: 0; font-size: 0.8rem; color: var(--muted-foreground) }
 .slider { grid-template-columns: 4.8rem 1fr 2.5rem; align-items: center; gap: 0.5rem }
 .slider input { width: 100%; min-width: 0; accent-color: var(--foreground) }
 .reading { text-align: right; font-variant-numeric: tabular-nums; color: var(--muted-foreground) }
+
+.filters { grid-template-columns: 1fr auto }
+.filters > h2, .filters > .row { grid-column: 1 / 3 }
+.filters > svg { grid-area: 3 / 2 / 5; width: 4.8rem; align-self: center; stroke: #999; stroke-width: 0.8 }
+.filters circle { fill: #fff2 }

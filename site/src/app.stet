@@ -1,5 +1,6 @@
 import site
 import ./page/controls { LoadControls, WordControls }
+import ./page/filter_controls { FilterControls }
 import ./page/stage { Stage }
 
 const config = site.Config { base: "./", wasm: ["site/src/engine"] }
@@ -16,6 +17,7 @@ view Page() {
     <Stage/>
     <div class="controls">
       <LoadControls/>
+      <FilterControls/>
     </div>
   </main>
 }

@@ -3,6 +3,7 @@ import browser
 import ../engine
 import ../lettering/word { longest_word }
 import ./draw { draw }
+import ./filter_controls
 import ./studio
 
 // Every pixel is worked out by the processor, so a very fine screen gets fewer than it has.
@@ -14,7 +15,7 @@ const longest_frame_ms = 25.0
 fn animate(canvas: HTMLCanvasElement) {
   pen = canvas.get_context("2d", alpha: false) else return
   var simulation = engine.start()
-  var drawn_with = (studio.filters, 0, 0)
+  var drawn_with = (filter_controls.angles, 0, 0)
   var last_frame = await Window.next_frame()
   loop {
     now = await Window.next_frame()
@@ -23,9 +24,9 @@ fn animate(canvas: HTMLCanvasElement) {
     (width, height) = fit(canvas)
     for command in studio.take_commands() { simulation.obey(command) }
     has_moved = simulation.advance(studio.load, F64(width) / F64(height), seconds)
-    if has_moved or drawn_with != (studio.filters, width, height) {
-      draw(pen, simulation.frame(studio.filters, width, height))
-      drawn_with = (studio.filters, width, height)
+    if has_moved or drawn_with != (filter_controls.angles, width, height) {
+      draw(pen, simulation.frame(filter_controls.angles, width, height))
+      drawn_with = (filter_controls.angles, width, height)
     }
   }
 }

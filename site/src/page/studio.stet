@@ -4,12 +4,10 @@ import ../bench/rig { Percent }
 import ../engine { Command }
 import ../lettering/typeface { Typeface }
 import ../lettering/word { Refusal, Word, no_word }
-import ../light/filters { Filters }
 
 pub var text = "PRISM"
 pub var face = Typeface.sans
 pub var load: Percent = 55
-pub var filters = Filters {}
 
 // Why the text couldn't be cast.
 pub var refusal: Refusal? = none
