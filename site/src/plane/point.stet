@@ -33,6 +33,10 @@ pub fn Point.limited_to(self, length: F64) -> Point {
   if @length_squared() <= length * length { self } else { self * (length / @length()) }
 }
 
+pub fn Point.find_nearest(self, points: [Point]) -> Int? {
+  List.filled_by(points.size, i => i).min_by(i => @distance_to(points[i]))
+}
+
 // The line from one point to another.
 pub data Segment { from: Point, to: Point }
 

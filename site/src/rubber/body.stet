@@ -22,11 +22,11 @@ pub type Body {
   pub readonly mesh: Mesh,
   pub readonly grain: F64,
   pub readonly rim: List<Edge>,
-  pub readonly masses: List<F64>,
   pub readonly positions: List<Point>,
+  pub readonly velocities: List<Point>,
   pub readonly foreseen: List<Point>,
   pub forces: List<Point>,  // Whatever touches the rubber adds to these before each step.
-  velocities: List<Point>,
+  masses: List<F64>,
   elements: List<Element>,
 }
 

@@ -17,6 +17,8 @@ pub fn Triangle.area(self, nodes: [Point]) -> F64 {
   (nodes[@b] - nodes[@a]).cross(nodes[@c] - nodes[@a]) / 2.0
 }
 
+pub fn Triangle.middle(self, nodes: [Point]) -> Point { (nodes[@a] + nodes[@b] + nodes[@c]) / 3.0 }
+
 pub fn Triangle.renumbered(self, number_of: fn(Int) -> Int) -> Triangle {
   Triangle { a: number_of(@a), b: number_of(@b), c: number_of(@c) }
 }

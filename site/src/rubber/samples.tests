@@ -32,9 +32,7 @@ pub fn body_of(rings: [Ring]) -> Body { Body(mold.cast(rings, grain), grain) }
 
 // The node that was cast nearest to a place.
 pub fn node_at(body: Body, x: F64, y: F64) -> Int {
-  nodes = body.mesh.nodes
-  List.filled_by(nodes.size, node => node).min_by(node => nodes[node].distance_to(Point(x, y)))
-    else panic("there's no rubber")
+  Point(x, y).find_nearest(body.mesh.nodes) else panic("there's no rubber")
 }
 
 pub fn orders_at(body: Body, x: F64, y: F64) -> F64 {
