@@ -42,6 +42,9 @@ hgroup p { margin: 0; font-size: 0.8rem; color: var(--muted-foreground) }
 
 .stage canvas { position: absolute; width: 100%; height: 100%; touch-action: none }
 
+.tool-pinch, .tool-clamp { cursor: grab }
+.tool-pinch.pressed, .tool-clamp.pressed { cursor: grabbing }
+
 .notice {
   position: absolute;
   inset: 50% 1rem auto;
@@ -73,6 +76,8 @@ hgroup p { margin: 0; font-size: 0.8rem; color: var(--muted-foreground) }
   text-transform: uppercase;
   color: var(--muted-foreground);
 }
+
+.hint { margin: 0; min-height: 2lh; font-size: 0.85rem; color: var(--muted-foreground) }
 
 .slider { grid-template-columns: 4.8rem 1fr 2.5rem; align-items: center; gap: 0.5rem }
 .slider input { width: 100%; min-width: 0; accent-color: var(--foreground) }

@@ -1,5 +1,5 @@
 import site
-import ./page/controls { LoadControls, WordControls }
+import ./page/controls { LoadControls, ToolControls, WordControls }
 import ./page/filter_controls { FilterControls }
 import ./page/stage { Stage }
 
@@ -16,6 +16,7 @@ view Page() {
     </header>
     <Stage/>
     <div class="controls">
+      <ToolControls/>
       <LoadControls/>
       <FilterControls/>
     </div>

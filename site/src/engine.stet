@@ -1,23 +1,37 @@
 // The page's way in to the simulation, which runs as Wasm.
 import ./bench/bench { Bench, ticks_per_second }
 import ./bench/frame { Frame, frame_of }
+import ./bench/hands { Tool }
 import ./bench/rig { Percent }
 import ./lettering/typeface { Typeface }
 import ./lettering/word { Word, no_word }
 import ./light/filters { Filters }
+import ./plane/point { Point }
 
 // Being unique, this stays in the Wasm's memory, and the page holds a handle to it.
 pub unique type Engine { bench: Bench, ticks_due: F64 = 0.0 }
 
-// Something that the player has done since the last frame.
-pub type Command = cast(word: Word, face: Typeface)
+// Something that the player has done since the last frame. A place is given as shares of the way
+// across and down the canvas.
+pub type Command =
+  | cast(word: Word, face: Typeface)
+  | press(pointer: Int, tool: Tool, place: Point)
+  | move(pointer: Int, place: Point)
+  | lift(pointer: Int)
+  | cancel(pointer: Int)
 
 export fn start() -> Engine { Engine { bench: Bench(no_word, :sans) } }
 
 export fn Engine.obey(edit self, command: Command) {
   match command {
     :cast(word, face) => @bench = Bench(word, face)
+    :press(pointer, tool, place) => @bench.press(pointer, tool, @bench.in_sight().at(place))
+    :move(pointer, place) => @bench.move(pointer, @bench.in_sight().at(place))
+    :lift(pointer) => @bench.lift(pointer)
+    :cancel(pointer) => @bench.cancel(pointer)
   }
+
+  @bench.wake()
 }
 
 // Lets time pass, and returns whether anything moved.

@@ -6,6 +6,8 @@ import ../plane/point { Point }
 import ../plane/rect { Rect }
 import ../rubber/body { Body, top_speed }
 import ../rubber/contact { Contacts, keep_inside, steps_per_search }
+import ./fitting { Fitting }
+import ./hands { Hands, Tool }
 import ./rig { Percent, jaws }
 
 // A tick is one search for contacts, and the steps that follow it.
@@ -13,10 +15,11 @@ pub const ticks_per_second = 480
 
 pub type Bench {
   pub readonly body: Body,
-  pub readonly walls: Rect,
+  walls: Rect,
   load: Percent = 0,
   aspect: F64 = 2.0,  // The screen's width over its height.
   contacts: Contacts,
+  hands: Hands = Hands(),
   word_bounds: Rect,
   slack: F64,
   still_ticks: Int = 0,
@@ -45,13 +48,26 @@ pub fn Bench.adjust(edit self, load: Percent, aspect: F64) {
 // Once nothing has moved for a while, there's no need to tick until something changes.
 pub fn Bench.is_settled(self) -> Bool { @still_ticks > ticks_per_second }
 
-fn Bench.wake(edit self) { @still_ticks = 0 }
+pub fn Bench.wake(edit self) { @still_ticks = 0 }
 
 // The part of the table that fills the screen.
 pub fn Bench.in_sight(self) -> Rect {
-  least = @word_bounds.grown(0.25, 0.3)
+  least = @word_bounds.grown(0.22, 0.38)
   spare_width = least.height() * @aspect - least.width()
   least.grown(max(spare_width, 0.0) / 2.0, max(-spare_width / @aspect, 0.0) / 2.0)
+}
+
+pub fn Bench.press(edit self, pointer: Int, tool: Tool, place: Point) {
+  @hands.press(@body, pointer, tool, place)
+}
+
+pub fn Bench.move(edit self, pointer: Int, place: Point) { @hands.move(pointer, place) }
+pub fn Bench.lift(edit self, pointer: Int) { @hands.lift(pointer) }
+pub fn Bench.cancel(edit self, pointer: Int) { @hands.cancel(pointer) }
+
+pub fn Bench.fittings(self) -> List<Fitting> {
+  if @body.positions.is_empty() { return [] }
+  [Fitting.vise(@walls)] + @hands.fittings(@body)
 }
 
 pub fn Bench.tick(edit self) {
@@ -61,6 +77,7 @@ pub fn Bench.tick(edit self) {
     @walls += wall_step
     keep_inside(edit @body, @walls)
     @contacts.push_apart(edit @body)
+    @hands.act(edit @body)
     @body.step(Point {})
   }
 

@@ -5,9 +5,7 @@ import ../light/polariscope { Polariscope }
 import ../plane/point { Point, Segment }
 import ../plane/rect { Rect }
 import ./bench { Bench }
-
-// A part of the apparatus.
-pub type Fitting = vise(Rect)
+import ./fitting { Fitting }
 
 // The picture is in pixels, and the rest is in ems. `backdrop` is a level of gray.
 pub data Frame {
@@ -28,11 +26,6 @@ pub fn frame_of(bench: Bench, filters: Filters, width: Size, height: Size) -> Fr
     backdrop: scope.backdrop.green,
     picture: paint(body.mesh.triangles, points, body.stresses(), scope, width, height),
     rim: body.rim.map(edge => edge.segment(body.positions)),
-    fittings: fittings_of(bench),
+    fittings: bench.fittings(),
   }
-}
-
-fn fittings_of(bench: Bench) -> List<Fitting> {
-  if bench.body.positions.is_empty() { return [] }
-  [:vise(bench.walls)]
 }

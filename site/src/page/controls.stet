@@ -1,4 +1,6 @@
 // The fields, buttons and sliders round the canvas.
+import icons { Icon }
+import ../bench/hands { Tool }
 import ../lettering/typeface { Typeface }
 import ./studio
 
@@ -36,4 +38,26 @@ pub view LoadControls() {
       <span class="reading" aria-hidden="true">"{studio.load}%"</span>
     </label>
   </section>
+}
+
+table hint_for(tool: Tool) -> Str {
+  :pinch => "Hold a letter to pinch it, and drag to bend it. Start on the bare table to poke and flick."
+  :clamp => "A clamp is a pinch that stays when you let go. Press it again to take it off."
+}
+
+pub view ToolControls() {
+  <section aria-label="Tools">
+    <h2>"Tools"</h2>
+    <div class="row">
+      <div class="segmented">
+        <ToolButton tool={:pinch}><Icon name={icons.hand}/>"Pinch"</ToolButton>
+        <ToolButton tool={:clamp}><Icon name={icons.paperclip}/>"Clamp"</ToolButton>
+      </div>
+    </div>
+    <p class="hint">{hint_for(studio.tool)}</p>
+  </section>
+}
+
+view ToolButton(tool: Tool, children: view()) {
+  <button aria-pressed={tool == studio.tool} on.click={studio.set_tool(tool)}>children()</button>
 }

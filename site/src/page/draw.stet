@@ -1,13 +1,16 @@
 // Draws a frame on the canvas. All color is in the frame's picture. What's added here is gray.
 import browser
-import ../bench/frame { Fitting, Frame }
+import math { tau }
+import ../bench/fitting { Fitting }
+import ../bench/frame { Frame }
+import ../bench/hand { finger_radius }
 import ../light/picture { Picture }
 import ../plane/point { Point, Segment }
 import ../plane/rect { Rect }
 
 type Pen = CanvasRenderingContext2D
 
-fn gray(level: Int, opacity: F64 = 1.0) -> Text { "rgb({level} {level} {level} / {opacity})" }
+fn gray(level: Int) -> Text { "rgb({level} {level} {level})" }
 
 pub fn draw(pen: CanvasRenderingContext2D, frame: Frame) {
   pen.reset_transform()
@@ -33,7 +36,37 @@ fn draw_picture(pen: Pen, picture: Picture) {
 fn draw_fitting(pen: Pen, fitting: Fitting, in_sight: Rect) {
   match fitting {
     :vise(jaws) => draw_vise(pen, jaws, in_sight)
+    :pinch(span) => draw_pads(pen, span)
+    :clamp(span) => draw_clamp(pen, span)
+    :fingertip(place) => draw_disc(pen, place, finger_radius)
   }
+}
+
+const pad_radius = 0.022
+
+fn draw_pads(pen: Pen, span: Segment) {
+  out = span.direction() * pad_radius
+  draw_disc(pen, span.from - out, pad_radius)
+  draw_disc(pen, span.to + out, pad_radius)
+}
+
+// A clamp's two pads are joined by a bow of wire.
+fn draw_clamp(pen: Pen, span: Segment) {
+  (middle, way) = (span.at(0.5), span.direction())
+  angle = way.y.atan2(way.x)
+  pen.begin_path()
+  pen.arc(middle.x, middle.y, span.length() / 2.0 + pad_radius, angle, angle + tau / 2.0)
+  stroke(pen, 0.018, gray(40))
+  stroke(pen, 0.009, gray(200))
+  draw_pads(pen, span)
+}
+
+fn draw_disc(pen: Pen, middle: Point, radius: F64) {
+  pen.begin_path()
+  pen.arc(middle.x, middle.y, radius, 0, tau)
+  pen.fill_style = gray(70)
+  pen.fill()
+  stroke(pen, 0.005, gray(200))
 }
 
 const jaw_thickness = 0.05
@@ -69,6 +102,10 @@ fn draw_lines(pen: Pen, lines: [Segment], width: F64, style: Str) {
     pen.line_to(line.to.x, line.to.y)
   }
 
+  stroke(pen, width, style)
+}
+
+fn stroke(pen: Pen, width: F64, style: Str) {
   pen.line_width = width
   pen.stroke_style = style
   pen.stroke()

@@ -32,3 +32,8 @@ pub fn open_unloaded(word: Str) -> BrowserTab {
   wait(100ms)
   tab
 }
+
+pub fn point_at(tab: BrowserTab, across: F64, down: F64) {
+  box = tab.bounding_box(canvas())
+  tab.point_at(canvas(), box.width * across, box.height * down)
+}

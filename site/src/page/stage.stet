@@ -4,6 +4,7 @@ import ../engine
 import ../lettering/word { longest_word }
 import ./draw { draw }
 import ./filter_controls
+import ./pointers
 import ./studio
 
 // Every pixel is worked out by the processor, so a very fine screen gets fewer than it has.
@@ -57,6 +58,12 @@ pub view Stage() {
       aria-label={
         if @notice.is_empty() { "“{studio.text}” in clear rubber" } else { "A bare light table" }
       }
+      class="tool-{studio.tool.name}"
+      class.pressed={not pointers.pressed.is_empty()}
+      on.pointerdown={pointers.press(event)}
+      on.pointermove={pointers.move(event)}
+      on.pointerup={pointers.lift(event.id)}
+      on.pointercancel={pointers.cancel(event.id)}
       on.mount={await animate(element)}
     ></canvas>
     <p class="notice" role="status">{@notice}</p>

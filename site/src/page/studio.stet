@@ -1,5 +1,6 @@
 // What the player has chosen, and what the simulation has yet to hear of.
 import browser
+import ../bench/hands { Tool }
 import ../bench/rig { Percent }
 import ../engine { Command }
 import ../lettering/typeface { Typeface }
@@ -7,6 +8,7 @@ import ../lettering/word { Refusal, Word, no_word }
 
 pub var text = "PRISM"
 pub var face = Typeface.sans
+pub var tool = Tool.pinch
 pub var load: Percent = 55
 
 // Why the text couldn't be cast.
@@ -40,5 +42,9 @@ pub fn set_face(chosen: Typeface) {
 }
 
 pub fn set_load(percent: Percent) { @load = percent }
+
+pub fn set_tool(chosen: Tool) { @tool = chosen }
+
+pub fn send(take command: Command) { @commands.push(command) }
 
 pub fn take_commands() -> List<Command> { replace(edit @commands, []) }

@@ -29,3 +29,8 @@ pub fn Rect.grown(self, across: F64, down: F64) -> Rect {
 pub fn Rect.nearest_to(self, point: Point) -> Point {
   Point(min(max(point.x, @left), @right), min(max(point.y, @top), @bottom))
 }
+
+// The point that's these shares of the way across and down.
+pub fn Rect.at(self, shares: Point) -> Point {
+  Point(@left + @width() * shares.x, @top + @height() * shares.y)
+}

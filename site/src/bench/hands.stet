@@ -1,0 +1,73 @@
+// Every pointer that's down, and every clamp that one has left behind.
+import ../plane/point { Point }
+import ../rubber/body { Body }
+import ./fitting { Fitting }
+import ./hand { Fingertip, Pinch, finger_radius }
+
+pub type Tool = pinch | clamp
+
+// `reach` is from the pointer to the spot that it took hold of.
+type Deed = holding(pinch: Pinch, reach: Point) | shoving(Fingertip)
+
+// A clamp that has been left on the rubber has no pointer.
+type Hand { pointer: Int?, tool: Tool, place: Point, deed: Deed }
+
+pub type Hands { all: List<Hand> }
+
+pub fn Hands.new() -> Hands { Hands { all: [] } }
+
+pub fn Hands.press(edit self, body: Body, pointer: Int, tool: Tool, place: Point) {
+  @cancel(pointer)
+  if tool == :clamp and @all.find_where(hand => hand.is_clamp_near(body, place)) is some(clamp) {
+    _ = @all.remove(clamp)
+    return
+  }
+
+  deed = deed_for(body, tool, place) else return
+  @all.push(Hand { pointer, tool, place, deed })
+}
+
+fn deed_for(body: Body, tool: Tool, place: Point) -> Deed? {
+  if Pinch.at(body, place) is some(pinch) { return :holding(pinch, pinch.place(body) - place) }
+  if tool == :pinch { :shoving(Fingertip { place }) } else { none }
+}
+
+fn Hand.is_clamp_near(self, body: Body, place: Point) -> Bool {
+  @pointer is none
+    and @deed is :holding(pinch, _)
+    and pinch.span(body).distance_to(place) < 1.5 * finger_radius
+}
+
+pub fn Hands.move(edit self, pointer: Int, place: Point) {
+  for edit hand in @all {
+    if hand.pointer == pointer { hand.place = place }
+  }
+}
+
+pub fn Hands.lift(edit self, pointer: Int) {
+  for edit hand in @all {
+    if hand.pointer == pointer and hand.tool == :clamp { hand.pointer = none }
+  }
+
+  @cancel(pointer)
+}
+
+// Ends a gesture as if it had never begun.
+pub fn Hands.cancel(edit self, pointer: Int) { @all.retain(hand => hand.pointer != pointer) }
+
+pub fn Hands.act(edit self, edit body: Body) {
+  for edit hand in @all {
+    match edit hand.deed {
+      :holding(pinch, reach) => pinch.act(edit body, hand.place + reach)
+      :shoving(fingertip) => fingertip.act(edit body, hand.place)
+    }
+  }
+}
+
+pub fn Hands.fittings(self, body: Body) -> List<Fitting> {
+  @all.map(hand => match hand.deed {
+    :holding(pinch, _) if hand.tool == :clamp => Fitting.clamp(pinch.span(body))
+    :holding(pinch, _) => Fitting.pinch(pinch.span(body))
+    :shoving(fingertip) => Fitting.fingertip(fingertip.place)
+  })
+}

@@ -1,0 +1,66 @@
+import test_tabs { BrowserTab, wait }
+import ./looking { canvas, is_dark, is_vivid, open_unloaded, point_at, scan }
+
+with test_tabs
+
+// A lone I stands in the middle of the canvas.
+fn is_middle_lit(tab: BrowserTab) -> Bool { scan(tab, from: 0.47, to: 0.53).count(is_vivid) > 10 }
+
+fn hold_middle(tab: BrowserTab) {
+  point_at(tab, 0.5, 0.5)
+  tab.pointer_down()
+  wait(500ms)
+}
+
+test "a letter lights up while it's pinched" {
+  tab = open_unloaded("I")
+  hold_middle(tab)
+  expect is_middle_lit(tab)
+  tab.pointer_up()
+  wait(4s)
+  expect scan(tab, from: 0.4, to: 0.6).all(is_dark)
+}
+
+test "a pinched letter follows the pointer" {
+  tab = open_unloaded("I")
+  hold_middle(tab)
+  point_at(tab, 0.52, 0.5)
+  wait(1s)
+  expect scan(tab, from: 0.53, to: 0.54).any(is_vivid)
+  expect not scan(tab, from: 0.47, to: 0.49).any(is_vivid)
+}
+
+test "a clamp stays on until it's pressed again" {
+  tab = open_unloaded("I")
+  tab.click("Clamp")
+  for is_clamped in [true, false] {
+    hold_middle(tab)
+    tab.pointer_up()
+    wait(2s)
+    expect is_middle_lit(tab) == is_clamped
+  }
+}
+
+test "two fingers pinch at once, and an interruption leaves no clamp behind" {
+  tab = open_unloaded("I")
+  tab.click("Clamp")
+  box = tab.bounding_box(canvas())
+  for finger, down in [0.35, 0.65] {
+    tab.finger_down(canvas(), box.width / 2.0, box.height * down, finger: finger + 1)
+  }
+
+  wait(500ms)
+  expect [0.35, 0.65].all(down => scan(tab, down, 0.47, 0.53).count(is_vivid) > 10)
+  tab.cancel_touch()
+  wait(4s)
+  expect [0.35, 0.65].all(down => scan(tab, down, 0.47, 0.53).all(is_dark))
+}
+
+test "a word that's typed in the middle of a pinch isn't held" {
+  tab = open_unloaded("H")
+  hold_middle(tab)
+  tab.type("Your word", "I")
+  point_at(tab, 0.51, 0.5)
+  wait(500ms)
+  expect scan(tab, from: 0.4, to: 0.6).all(is_dark)
+}
