@@ -42,3 +42,21 @@ test "a letter and its accent are cast together, even if they're typed apart" {
   tab = open_unloaded("e\u{301}")
   expect tab.name_of(canvas()) == "“e\u{301}” in clear rubber"
 }
+
+test "each rig has its own load, which lights the word" {
+  (rig, load) = each(("Pinned", "Lean"), ("Hanging", "Weight"))
+  tab = open_unloaded("HEM")
+  tab.click(rig)
+  wait(200ms)
+  expect scan(tab).all(is_dark)
+  tab.type(load, "100")
+  wait(1s)
+  expect scan(tab, from: 0.15, to: 0.85).count(is_vivid) > 5
+}
+
+test "a flick lights an unloaded word" {
+  tab = open_unloaded("HEM")
+  tab.click("Flick")
+  wait(60ms)
+  expect scan(tab).any(is_vivid)
+}

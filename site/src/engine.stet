@@ -2,7 +2,7 @@
 import ./bench/bench { Bench, ticks_per_second }
 import ./bench/frame { Frame, frame_of }
 import ./bench/hands { Tool }
-import ./bench/rig { Percent }
+import ./bench/rig { Percent, Rig }
 import ./lettering/typeface { Typeface }
 import ./lettering/word { Word, no_word }
 import ./light/filters { Filters }
@@ -14,17 +14,21 @@ pub unique type Engine { bench: Bench, ticks_due: F64 = 0.0 }
 // Something that the player has done since the last frame. A place is given as shares of the way
 // across and down the canvas.
 pub type Command =
-  | cast(word: Word, face: Typeface)
+  | cast(word: Word, face: Typeface, rig: Rig)
+  | set_rig(Rig)
+  | flick
   | press(pointer: Int, tool: Tool, place: Point)
   | move(pointer: Int, place: Point)
   | lift(pointer: Int)
   | cancel(pointer: Int)
 
-export fn start() -> Engine { Engine { bench: Bench(no_word, :sans) } }
+export fn start() -> Engine { Engine { bench: Bench(no_word, :sans, :vise) } }
 
 export fn Engine.obey(edit self, command: Command) {
   match command {
-    :cast(word, face) => @bench = Bench(word, face)
+    :cast(word, face, rig) => @bench = Bench(word, face, rig)
+    :set_rig(rig) => @bench.set_rig(rig)
+    :flick => @bench.flick()
     :press(pointer, tool, place) => @bench.press(pointer, tool, @bench.in_sight().at(place))
     :move(pointer, place) => @bench.move(pointer, @bench.in_sight().at(place))
     :lift(pointer) => @bench.lift(pointer)

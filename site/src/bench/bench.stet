@@ -8,35 +8,59 @@ import ../rubber/body { Body, top_speed }
 import ../rubber/contact { Contacts, keep_inside, steps_per_search }
 import ./fitting { Fitting }
 import ./hands { Hands, Tool }
-import ./rig { Percent, jaws }
+import ./mount { Mount, pins, threads }
+import ./rig { Percent, Rig, jaws }
 
 // A tick is one search for contacts, and the steps that follow it.
 pub const ticks_per_second = 480
 
+// The threads hang from a rail that's this far above the word.
+const rail_height = 0.27
+
 pub type Bench {
   pub readonly body: Body,
-  walls: Rect,
-  load: Percent = 0,
-  aspect: F64 = 2.0,  // The screen's width over its height.
-  contacts: Contacts,
-  hands: Hands = Hands(),
   word_bounds: Rect,
   slack: F64,
+  contacts: Contacts,
+  rig: Rig = :vise,
+  load: Percent = 0,
+  aspect: F64 = 2.0,  // The screen's width over its height.
+  walls: Rect = Rect {},
+  mounts: List<Mount> = [],
+  hands: Hands = Hands(),
   still_ticks: Int = 0,
 }
 
-pub fn Bench.new(word: Word, face: Typeface) -> Bench {
+pub fn Bench.new(word: Word, face: Typeface, rig: Rig) -> Bench {
   casting = cast_word(word, face)
   body = Body(casting.mesh, casting.grain)
-  word_bounds = Rect.around(body.positions)
-  Bench {
+  var bench = Bench {
+    word_bounds: Rect.around(body.positions),
+    slack: casting.slack,
     contacts: Contacts(body),
     body,
-    walls: jaws(word_bounds, casting.slack, 0),
-    word_bounds,
-    slack: casting.slack,
+  }
+
+  bench.set_rig(rig)
+  bench
+}
+
+// Lays the pieces out as they were cast, and fixes them in a rig.
+pub fn Bench.set_rig(edit self, rig: Rig) {
+  claim identical(@body.mesh, old @body.mesh)
+
+  @rig = rig
+  @body = Body(@body.mesh, @body.grain)
+  @walls = jaws(@word_bounds, @slack, 0)
+  @hands = Hands()
+  @mounts = match rig {
+    :vise => []
+    :pins => pins(@body)
+    :threads => threads(@body, @rail_y())
   }
 }
+
+fn Bench.rail_y(self) -> F64 { @word_bounds.top - rail_height }
 
 pub fn Bench.adjust(edit self, load: Percent, aspect: F64) {
   if (load, aspect) == (@load, @aspect) { return }
@@ -65,20 +89,33 @@ pub fn Bench.move(edit self, pointer: Int, place: Point) { @hands.move(pointer, 
 pub fn Bench.lift(edit self, pointer: Int) { @hands.lift(pointer) }
 pub fn Bench.cancel(edit self, pointer: Int) { @hands.cancel(pointer) }
 
+// Knocks the top of the word one way and its foot the other.
+pub fn Bench.flick(edit self) {
+  (bounds, speed) = (@word_bounds, top_speed * @body.grain)
+  @body.kick(point => Point(speed * ((bounds.bottom - point.y) / bounds.height() - 0.25), 0.0))
+}
+
 pub fn Bench.fittings(self) -> List<Fitting> {
-  if @body.positions.is_empty() { return [] }
-  [Fitting.vise(@walls)] + @hands.fittings(@body)
+  var fittings = List<Fitting>()
+  if @body.positions.is_empty() { return fittings }
+  if @rig == :vise { fittings.push(:vise(@walls)) }
+  if @rig == :threads { fittings.push(:rail(@rail_y())) }
+  fittings + @mounts.map(mount => mount.fitting(@body)) + @hands.fittings(@body)
 }
 
 pub fn Bench.tick(edit self) {
+  claim identical(@body.mesh, old @body.mesh)
+
   wall_step = @wall_step()
+  gravity = @body.gravity_for(@rig.weight(@load))
   @contacts.search(@body)
   for _ in 0..steps_per_search {
     @walls += wall_step
     keep_inside(edit @body, @walls)
     @contacts.push_apart(edit @body)
+    for mount in @mounts { mount.act(edit @body) }
     @hands.act(edit @body)
-    @body.step(Point {})
+    @body.step(gravity)
   }
 
   @still_ticks = if @body.is_still() { @still_ticks + 1 } else { 0 }
@@ -87,8 +124,10 @@ pub fn Bench.tick(edit self) {
 // The share of the way to their goal that the walls go in a step, if the rubber can keep ahead.
 const wall_easing = 0.002
 
+// Without the vise, the walls are the edges of the screen, so that no piece is ever lost.
 fn Bench.wall_step(self) -> Rect {
-  way = jaws(@word_bounds, @slack, @load) - @walls
+  goal = if @rig == :vise { jaws(@word_bounds, @slack, @load) } else { @in_sight() }
+  way = goal - @walls
   farthest = max(way.left.abs(), way.top.abs())
   way * min(wall_easing, top_speed * @body.grain / 4.0 / farthest)
 }

@@ -2,4 +2,11 @@ import ../plane/point { Point, Segment }
 import ../plane/rect { Rect }
 
 // Something to draw that isn't rubber.
-pub type Fitting = vise(Rect) | pinch(Segment) | clamp(Segment) | fingertip(Point)
+pub type Fitting =
+  | vise(Rect)
+  | rail(y: F64)
+  | thread(Segment)
+  | pin(Point)
+  | pinch(Segment)
+  | clamp(Segment)
+  | fingertip(Point)

@@ -1,7 +1,25 @@
 // The ways to load a whole word at once.
+import ../plane/point { Point }
 import ../plane/rect { Rect }
 
 pub type Percent = Int where 0 <= it <= 100
+
+pub table Rig | label: Str  | load_label: Str {
+  vise        | "In a vise" | "Squeeze"
+  pins        | "Pinned"    | "Lean"
+  threads     | "Hanging"   | "Weight"
+}
+
+// The weight of a square em of rubber. The table is level until a load tips it.
+pub fn Rig.weight(self, load: Percent) -> Point {
+  heaviest = match self {
+    :vise => Point {}
+    :pins => Point(0.025, 0.0)
+    :threads => Point(0.0, 0.13)
+  }
+
+  heaviest * (F64(load) / 100.0)
+}
 
 // An open vise stands this far clear of the word, and touches it at this share of the full load.
 const clearance = 0.1

@@ -1,6 +1,7 @@
 // The fields, buttons and sliders round the canvas.
 import icons { Icon }
 import ../bench/hands { Tool }
+import ../bench/rig { Rig }
 import ../lettering/typeface { Typeface }
 import ./studio
 
@@ -32,8 +33,18 @@ pub view WordControls() {
 pub view LoadControls() {
   <section aria-label="Load">
     <h2>"Load"</h2>
+    <div class="row">
+      <div class="segmented">
+        for rig in Rig.all {
+          <button aria-pressed={rig == studio.rig} on.click={studio.set_rig(rig)}>
+            {rig.label}
+          </button>
+        }
+      </div>
+      <button class="ghost" on.click={studio.send(:flick)}><Icon name={icons.zap}/>"Flick"</button>
+    </div>
     <label class="slider">
-      <span>"Squeeze"</span>
+      <span>{studio.rig.load_label}</span>
       <input type="range" min="0" max="100" value={studio.load} on.input={studio.set_load(value)}/>
       <span class="reading" aria-hidden="true">"{studio.load}%"</span>
     </label>

@@ -36,6 +36,14 @@ fn draw_picture(pen: Pen, picture: Picture) {
 fn draw_fitting(pen: Pen, fitting: Fitting, in_sight: Rect) {
   match fitting {
     :vise(jaws) => draw_vise(pen, jaws, in_sight)
+    :rail(y) => draw_lines(
+      pen,
+      [Segment { from: Point(in_sight.left, y), to: Point(in_sight.right, y) }],
+      0.03,
+      gray(52),
+    )
+    :thread(line) => draw_thread(pen, line)
+    :pin(place) => draw_disc(pen, place, pad_radius)
     :pinch(span) => draw_pads(pen, span)
     :clamp(span) => draw_clamp(pen, span)
     :fingertip(place) => draw_disc(pen, place, finger_radius)
@@ -43,6 +51,12 @@ fn draw_fitting(pen: Pen, fitting: Fitting, in_sight: Rect) {
 }
 
 const pad_radius = 0.022
+
+fn draw_thread(pen: Pen, line: Segment) {
+  draw_lines(pen, [line], 0.005, gray(170))
+  draw_disc(pen, line.from, 0.008)
+  draw_disc(pen, line.to, 0.014)
+}
 
 fn draw_pads(pen: Pen, span: Segment) {
   out = span.direction() * pad_radius

@@ -1,7 +1,7 @@
 // What the player has chosen, and what the simulation has yet to hear of.
 import browser
 import ../bench/hands { Tool }
-import ../bench/rig { Percent }
+import ../bench/rig { Percent, Rig }
 import ../engine { Command }
 import ../lettering/typeface { Typeface }
 import ../lettering/word { Refusal, Word, no_word }
@@ -9,6 +9,7 @@ import ../lettering/word { Refusal, Word, no_word }
 pub var text = "PRISM"
 pub var face = Typeface.sans
 pub var tool = Tool.pinch
+pub var rig = Rig.vise
 pub var load: Percent = 55
 
 // Why the text couldn't be cast.
@@ -28,7 +29,7 @@ pub fn recast() {
     no_word
   }
 
-  @commands = [:cast(word, @face)]
+  @commands = [:cast(word, @face, @rig)]
 }
 
 pub fn set_text(typed: Str) {
@@ -39,6 +40,11 @@ pub fn set_text(typed: Str) {
 pub fn set_face(chosen: Typeface) {
   @face = chosen
   recast()
+}
+
+pub fn set_rig(chosen: Rig) {
+  @rig = chosen
+  send(:set_rig(chosen))
 }
 
 pub fn set_load(percent: Percent) { @load = percent }

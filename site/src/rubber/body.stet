@@ -46,6 +46,9 @@ pub fn Body.new(take mesh: Mesh, grain: F64) -> Body {
   }
 }
 
+// What `steady_masses` gives a node among six equilateral triangles.
+const inner_mass = 15.6
+
 // A node that's too light for its stiffness overshoots further at every step. So each is made just
 // heavy enough, and one thin triangle doesn't slow all the rest.
 fn steady_masses(count: Size, elements: [Element], rim: [Edge]) -> List<F64> {
@@ -56,6 +59,16 @@ fn steady_masses(count: Size, elements: [Element], rim: [Edge]) -> List<F64> {
 
   for edge in rim { stiffnesses[edge.from] += 4.0 * contact_stiffness }
   stiffnesses.map(stiffness => stiffness * (1.0 + 2.0 * foresight) / 4.0)
+}
+
+// The gravity under which a square em of this rubber has a given weight.
+pub fn Body.gravity_for(self, weight: Point) -> Point {
+  weight * (0.75.sqrt() * @grain * @grain / inner_mass)
+}
+
+// Adds to each node's velocity, according to where it is.
+pub fn Body.kick(edit self, velocity_at: fn(Point) -> Point) {
+  for node, edit velocity in @velocities { velocity += velocity_at(@positions[node]) }
 }
 
 // `gravity` is in ems a step, for each step.

@@ -1,0 +1,74 @@
+import ../plane/ring { winding }
+import ../rubber/element { orders_per_stress }
+import ../rubber/samples { orders_at, peak_orders }
+
+fn bench_of(text: Str, rig: Rig, load: Percent, face: Typeface = :sans) -> Bench {
+  var bench = Bench(Word.read(text), face, rig)
+  bench.adjust(load, 2.0)
+  bench
+}
+
+fn run(edit bench: Bench, time: Duration) {
+  for _ in 0..time.ms() * ticks_per_second / 1000 { bench.tick() }
+}
+
+fn peak_by_piece(body: Body) -> List<F64> {
+  stresses = body.stresses()
+  body.mesh.pieces().map(piece => piece.map(node => stresses[node].orders()).max() else 0.0)
+}
+
+// Whether any rubber lies more than half a grain deep in other rubber.
+fn is_tangled(body: Body) -> Bool {
+  rim = body.rim.map(edge => edge.segment(body.positions))
+  body.positions.any(point => {
+    winding(rim, point) > 1 and rim.all(edge => edge.distance_to(point) > body.grain / 2.0)
+  })
+}
+
+test "no rig stresses a word until there's a load" {
+  var bench = bench_of("Ti.é", each(Rig.all), 0, each(Typeface.all))
+  run(edit bench, 200ms)
+  expect peak_orders(bench.body) < 1e-6
+}
+
+test "a full load lights every letter, and taking it off leaves them dark" {
+  set_time_limit(120s)
+  var bench = bench_of("ROW", each(Rig.all), 100)
+  run(edit bench, 1s)
+  expect peak_by_piece(bench.body).all(orders => orders > 3.0) and not is_tangled(bench.body)
+  bench.adjust(0, 2.0)
+  run(edit bench, 8s)
+  expect bench.is_settled() and peak_orders(bench.body) < 0.0005
+}
+
+test "a hanging stem carries the weight of the rubber below" {
+  var bench = bench_of("I", :threads, 100)
+  run(edit bench, 5s)
+
+  // The rim's nodes are a little heavier than their share of the area.
+  expected = orders_per_stress * Rig.threads.weight(100).y * 0.3
+  expect expected < orders_at(bench.body, 0.186, -0.3) < 1.25 * expected
+}
+
+test "a letter has a pin for each foot, and a thread for each shoulder" {
+  expect ["I", "H", "T", "A", "i"].map(text => bench_of(text, :pins, 0).mounts.size)
+    == [1, 2, 1, 2, 2]
+  expect ["I", "H", "T", "A"].map(text => bench_of(text, :threads, 0).mounts.size) == [1, 2, 2, 1]
+}
+
+test "stress leaps to the letter that a bent one touches, and to no other" {
+  var bench = bench_of("III", :pins, 0)
+  top = bench.word_bounds.at(Point(0.5, 0.1))
+  bench.press(1, :pinch, top)
+  bench.move(1, top + Point(0.2, 0.0))
+  run(edit bench, 1s)
+  peaks = peak_by_piece(bench.body)
+  expect peaks[0] < 1e-6 and peaks[1] > 3.0 and peaks[2] > 1.0
+}
+
+test "a flick sets every letter ringing" {
+  var bench = bench_of("LO", each(Rig.all), 0)
+  bench.flick()
+  run(edit bench, 50ms)
+  expect peak_by_piece(bench.body).all(orders => orders > 1.0)
+}

@@ -1,0 +1,84 @@
+// The pins and threads that hold each piece in its place. None pulls until its piece has moved.
+import ../plane/point { Point, Segment }
+import ../rubber/body { Body }
+import ../rubber/patch { Patch, Pose }
+import ./fitting { Fitting }
+
+const patch_radius = 0.06
+const thread_stiffness = 1.0
+
+pub type Mount { patch: Patch, fixing: Fixing }
+
+type Fixing = pin | thread(hook: Point)
+
+// A pin through each foot of each piece.
+pub fn pins(body: Body) -> List<Mount> {
+  extremities(body, 1.0).map(patch => Mount { patch, fixing: :pin })
+}
+
+// A thread from each shoulder of each piece, straight up to a rail.
+pub fn threads(body: Body, rail_y: F64) -> List<Mount> {
+  extremities(body, -1.0)
+    .map(patch => Mount { patch, fixing: :thread(Point(patch.spot.x, rail_y)) })
+}
+
+// How much a spot that's far out to the side is preferred to one that's merely low or high.
+const sideways_lean = 0.3
+
+// Two spots that are closer than this are on the same stem.
+const least_stance = 0.3
+
+// The lowest spots on each piece's left and right, or the highest if `down` is negative.
+fn extremities(body: Body, down: F64) -> List<Patch> {
+  var spots = List<Point>()
+  for piece in body.mesh.pieces() {
+    core = core_of(body, piece)
+    left = farthest(core, Point(-sideways_lean, down))
+    right = farthest(core, Point(sideways_lean, down))
+    if left.distance_to(right) >= least_stance {
+      spots.extend([left, right])
+    } else if ((left + right) / 2.0).find_nearest(core) is some(between) {
+      spots.push(core[between])
+    }
+  }
+
+  spots.filter_map(spot => Patch.around(body, spot, patch_radius))
+}
+
+fn farthest(points: [Point], way: Point) -> Point {
+  points.max_by(point => point.dot(way)) else panic("a piece has a core")
+}
+
+// The nodes that are deep enough in a piece to hold it by.
+fn core_of(body: Body, piece: [Int]) -> List<Point> {
+  rim = body.rim.map(edge => edge.segment(body.mesh.nodes))
+  soundings = piece.map(node => {
+    point = body.mesh.nodes[node]
+    (point, rim.map(edge => edge.distance_to(point)).min() else 0.0)
+  })
+
+  deepest = soundings.map(((_, depth)) => depth).max() else 0.0
+  soundings.filter(((_, depth)) => depth >= 0.6 * deepest).map(((point, _)) => point)
+}
+
+pub fn Mount.act(self, edit body: Body) {
+  pose = @patch.pose(body)
+  match @fixing {
+    :pin => {
+      torque = @patch.torque(pose, Pose { place: @patch.spot }, @patch.firmness)
+      @patch.load(edit body, pose, (@patch.spot - pose.place) * @patch.firmness, torque)
+    }
+    :thread(hook) => {
+      stretch = max(0.0, pose.place.distance_to(hook) - @patch.spot.distance_to(hook))
+      @patch.load(edit body, pose, (hook - pose.place).unit() * (stretch * thread_stiffness))
+    }
+  }
+}
+
+pub fn Mount.fitting(self, body: Body) -> Fitting {
+  place = @patch.pose(body).place
+  match @fixing {
+    :pin => :pin(place)
+    :thread(hook) => :thread(Segment { from: hook, to: place })
+  }
+}
