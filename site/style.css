@@ -79,9 +79,10 @@ hgroup p { margin: 0; font-size: 0.8rem; color: var(--muted-foreground) }
 
 .hint { margin: 0; min-height: 2lh; font-size: 0.85rem; color: var(--muted-foreground) }
 
-.slider { grid-template-columns: 4.8rem 1fr 2.5rem; align-items: center; gap: 0.5rem }
-.slider input { width: 100%; min-width: 0; accent-color: var(--foreground) }
-.reading { text-align: right; font-variant-numeric: tabular-nums; color: var(--muted-foreground) }
+.slider { display: flex; align-items: center; gap: 0.5rem }
+.slider > :first-child { flex: 0 0 4.4rem }
+.slider input { flex: 1; width: 0 }
+.reading { flex: 0 0 2.4rem; text-align: right; font-variant-numeric: tabular-nums; color: var(--muted-foreground) }
 
 .filters { grid-template-columns: 1fr auto }
 .filters > h2, .filters > .row { grid-column: 1 / 3 }

@@ -21,10 +21,11 @@ pub fn frame_of(bench: Bench, filters: Filters, width: Size, height: Size) -> Fr
   body = bench.body
   scale = F64(width) / in_sight.width()
   points = body.positions.map(point => (point - Point(in_sight.left, in_sight.top)) * scale)
+  stresses = body.stresses().map(stress => stress.leveled())
   Frame {
     in_sight,
     backdrop: scope.backdrop.green,
-    picture: paint(body.mesh.triangles, points, body.stresses(), scope, width, height),
+    picture: paint(body.mesh.triangles, points, stresses, scope, width, height),
     rim: body.rim.map(edge => edge.segment(body.positions)),
     fittings: bench.fittings(),
   }

@@ -7,18 +7,23 @@ import ./fitting { Fitting }
 const patch_radius = 0.06
 const thread_stiffness = 1.0
 
+// How far from the rim each goes in, as a share of the farthest that it could. A thread can hold up
+// a hairline.
+const pin_depth = 0.6
+const thread_depth = 0.25
+
 pub type Mount { patch: Patch, fixing: Fixing }
 
 type Fixing = pin | thread(hook: Point)
 
 // A pin through each foot of each piece.
 pub fn pins(body: Body) -> List<Mount> {
-  extremities(body, 1.0).map(patch => Mount { patch, fixing: :pin })
+  extremities(body, 1.0, pin_depth).map(patch => Mount { patch, fixing: :pin })
 }
 
 // A thread from each shoulder of each piece, straight up to a rail.
 pub fn threads(body: Body, rail_y: F64) -> List<Mount> {
-  extremities(body, -1.0)
+  extremities(body, -1.0, thread_depth)
     .map(patch => Mount { patch, fixing: :thread(Point(patch.spot.x, rail_y)) })
 }
 
@@ -29,10 +34,10 @@ const sideways_lean = 0.3
 const least_stance = 0.3
 
 // The lowest spots on each piece's left and right, or the highest if `down` is negative.
-fn extremities(body: Body, down: F64) -> List<Patch> {
+fn extremities(body: Body, down: F64, least_depth: F64) -> List<Patch> {
   var spots = List<Point>()
   for piece in body.mesh.pieces() {
-    core = core_of(body, piece)
+    core = core_of(body, piece, least_depth)
     left = farthest(core, Point(-sideways_lean, down))
     right = farthest(core, Point(sideways_lean, down))
     if left.distance_to(right) >= least_stance {
@@ -50,7 +55,7 @@ fn farthest(points: [Point], way: Point) -> Point {
 }
 
 // The nodes that are deep enough in a piece to hold it by.
-fn core_of(body: Body, piece: [Int]) -> List<Point> {
+fn core_of(body: Body, piece: [Int], least_depth: F64) -> List<Point> {
   rim = body.rim.map(edge => edge.segment(body.mesh.nodes))
   soundings = piece.map(node => {
     point = body.mesh.nodes[node]
@@ -58,7 +63,7 @@ fn core_of(body: Body, piece: [Int]) -> List<Point> {
   })
 
   deepest = soundings.map(((_, depth)) => depth).max() else 0.0
-  soundings.filter(((_, depth)) => depth >= 0.6 * deepest).map(((point, _)) => point)
+  soundings.filter(((_, depth)) => depth >= least_depth * deepest).map(((point, _)) => point)
 }
 
 pub fn Mount.act(self, edit body: Body) {

@@ -15,7 +15,7 @@ pub fn Rig.weight(self, load: Percent) -> Point {
   heaviest = match self {
     :vise => Point {}
     :pins => Point(0.025, 0.0)
-    :threads => Point(0.0, 0.13)
+    :threads => Point(0.0, 0.1)
   }
 
   heaviest * (F64(load) / 100.0)

@@ -10,6 +10,13 @@ pub Stress is vector
 
 pub fn Stress.orders(self) -> F64 { (@normal * @normal + @shear * @shear).sqrt() }
 
+// The stress at which this rubber's effect on light has clearly begun to level off.
+const leveling_orders = 4.0
+
+// The rubber delays light less and less for each further bit of stress. Without that, a hard bend
+// would have bands too fine to see, and look gray.
+pub fn Stress.leveled(self) -> Stress { self / (1.0 + @orders() / leveling_orders).sqrt() }
+
 // A color as a screen takes it.
 pub data Color { red: u8, green: u8, blue: u8 }
 

@@ -58,3 +58,6 @@ test "green agrees with a wave that's traced through both filters" (
   color = Polariscope(filters).color_of(stress_of(orders, F64(degrees)))
   expect light_of(color.green).is_near(traced_light(filters, orders, F64(degrees)), 0.02)
 }
+
+expect Stress {}.leveled() == Stress {}
+expect Stress { shear: -12.0 }.leveled() == Stress { shear: -6.0 }

@@ -9,10 +9,10 @@ pub Rgb is vector
 
 // Like a screen's backlight, the lamp makes white from three bell-shaped peaks. Its bands stay
 // vivid for many more orders than daylight's do. These are in nanometers.
-const red_peak = 630.0
+const red_peak = 620.0
 const green_peak = 540.0
-const blue_peak = 455.0
-const peak_spread = 9.0
+const blue_peak = 450.0
+const peak_spread = 5.0
 
 const steps_per_order = 128
 const table_size = 32 * steps_per_order
