@@ -31,12 +31,18 @@ pub type Body {
 }
 
 pub fn Body.new(take mesh: Mesh, grain: F64) -> Body {
+  positions = copy mesh.nodes
+  Body.posed(mesh, positions, grain)
+}
+
+// Rubber that starts somewhere other than where it was cast.
+pub fn Body.posed(take mesh: Mesh, positions: [Point], grain: F64) -> Body {
   elements = mesh.triangles.map(triangle => Element(triangle, mesh.nodes))
   rim = mesh.rim()
   Body {
     masses: steady_masses(mesh.nodes.size, elements, rim),
-    positions: mesh.nodes,
-    foreseen: mesh.nodes,
+    positions,
+    foreseen: positions,
     forces: List.filled(mesh.nodes.size, Point {}),
     velocities: List.filled(mesh.nodes.size, Point {}),
     mesh,
