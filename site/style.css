@@ -42,6 +42,7 @@ hgroup p { margin: 0; font-size: 0.8rem; color: var(--muted-foreground) }
 
 .stage canvas { position: absolute; width: 100%; height: 100%; touch-action: none }
 
+.tool-snip { cursor: crosshair }
 .tool-pinch, .tool-clamp { cursor: grab }
 .tool-pinch.pressed, .tool-clamp.pressed { cursor: grabbing }
 

@@ -2,10 +2,12 @@
 import ../lettering/typeface { Typeface }
 import ../lettering/typeset { cast_word }
 import ../lettering/word { Word }
-import ../plane/point { Point }
+import ../plane/point { Point, Segment }
 import ../plane/rect { Rect }
+import ../plane/ring { winding }
 import ../rubber/body { Body, top_speed }
 import ../rubber/contact { Contacts, keep_inside, steps_per_search }
+import ../rubber/snip { snipped }
 import ./fitting { Fitting }
 import ./hands { Hands, Tool }
 import ./mount { Mount, pins, threads }
@@ -86,8 +88,29 @@ pub fn Bench.press(edit self, pointer: Int, tool: Tool, place: Point) {
 }
 
 pub fn Bench.move(edit self, pointer: Int, place: Point) { @hands.move(pointer, place) }
-pub fn Bench.lift(edit self, pointer: Int) { @hands.lift(pointer) }
 pub fn Bench.cancel(edit self, pointer: Int) { @hands.cancel(pointer) }
+
+pub fn Bench.lift(edit self, pointer: Int) {
+  if @hands.blade_of(pointer) is some(drawn) { @snip(@blade_for(drawn)) }
+  @hands.lift(pointer)
+}
+
+// A tap on a letter cuts a notch in to that spot from the nearest edge.
+fn Bench.blade_for(self, drawn: Segment) -> Segment {
+  rim = @body.rim.map(edge => edge.segment(@body.positions))
+  if drawn.length() > @body.grain or winding(rim, drawn.to) <= 0 { return drawn }
+  nearest = rim.min_by(edge => edge.distance_to(drawn.to)) else return drawn
+  Segment { from: nearest.nearest_to(drawn.to), to: drawn.to }
+}
+
+fn Bench.snip(edit self, blade: Segment) {
+  @mounts = @mounts.filter(mount => not mount.is_cut_by(@body, blade))
+  cut = snipped(@body, blade) else return
+  @contacts = Contacts(cut)
+  @mounts = @mounts.filter_map(mount => mount.refitted(cut))
+  @hands.refit(cut)
+  @body = cut
+}
 
 // Knocks the top of the word one way and its foot the other.
 pub fn Bench.flick(edit self) {

@@ -72,3 +72,24 @@ test "a flick sets every letter ringing" {
   run(edit bench, 50ms)
   expect peak_by_piece(bench.body).all(orders => orders > 1.0)
 }
+
+fn draw_blade(edit bench: Bench, from: Point, to: Point) {
+  bench.press(9, :snip, bench.word_bounds.at(from))
+  bench.move(9, bench.word_bounds.at(to))
+  bench.lift(9)
+}
+
+test "a letter that's cut in two keeps its pin, and stays dark" {
+  var bench = bench_of("I", :pins, 0)
+  draw_blade(edit bench, Point(-0.5, 0.83), Point(1.5, 0.83))
+  run(edit bench, 200ms)
+  expect bench.body.mesh.pieces().size == 2 and bench.mounts.size == 1
+  expect peak_orders(bench.body) < 1e-6
+}
+
+test "a letter whose thread is cut falls to the foot of the screen" {
+  var bench = bench_of("I", :threads, 50)
+  draw_blade(edit bench, Point(-0.5, -0.2), Point(1.5, -0.2))
+  run(edit bench, 3s)
+  expect Rect.around(bench.body.positions).bottom.is_near(bench.in_sight().bottom, 0.01)
+}

@@ -10,3 +10,4 @@ pub type Fitting =
   | pinch(Segment)
   | clamp(Segment)
   | fingertip(Point)
+  | blade(Segment)

@@ -78,6 +78,15 @@ fn way_out(body: Body, from: Point, way: Point) -> Point? {
   exit
 }
 
+pub fn Pinch.refitted(self, body: Body) -> Pinch? {
+  Pinch {
+    ..self,
+    grip: try @grip.refitted(body),
+    finger: try @finger.refitted(body),
+    thumb: try @thumb.refitted(body),
+  }
+}
+
 pub fn Pinch.place(self, body: Body) -> Point { @grip.pose(body).place }
 
 // From the finger to the thumb.

@@ -1,13 +1,13 @@
 // Every pointer that's down, and every clamp that one has left behind.
-import ../plane/point { Point }
+import ../plane/point { Point, Segment }
 import ../rubber/body { Body }
 import ./fitting { Fitting }
 import ./hand { Fingertip, Pinch, finger_radius }
 
-pub type Tool = pinch | clamp
+pub type Tool = pinch | clamp | snip
 
 // `reach` is from the pointer to the spot that it took hold of.
-type Deed = holding(pinch: Pinch, reach: Point) | shoving(Fingertip)
+type Deed = holding(pinch: Pinch, reach: Point) | shoving(Fingertip) | aiming(from: Point)
 
 // A clamp that has been left on the rubber has no pointer.
 type Hand { pointer: Int?, tool: Tool, place: Point, deed: Deed }
@@ -28,6 +28,7 @@ pub fn Hands.press(edit self, body: Body, pointer: Int, tool: Tool, place: Point
 }
 
 fn deed_for(body: Body, tool: Tool, place: Point) -> Deed? {
+  if tool == :snip { return :aiming(place) }
   if Pinch.at(body, place) is some(pinch) { return :holding(pinch, pinch.place(body) - place) }
   if tool == :pinch { :shoving(Fingertip { place }) } else { none }
 }
@@ -42,6 +43,20 @@ pub fn Hands.move(edit self, pointer: Int, place: Point) {
   for edit hand in @all {
     if hand.pointer == pointer { hand.place = place }
   }
+}
+
+// The line that a pointer has drawn with the scissors.
+pub fn Hands.blade_of(self, pointer: Int) -> Segment? {
+  hand = try @all.first_where(other => other.pointer == pointer)
+  if hand.deed is :aiming(from) { Segment { from, to: hand.place } } else { none }
+}
+
+// Takes hold again after a snip, wherever there's still rubber to hold.
+pub fn Hands.refit(edit self, body: Body) { @all = @all.filter_map(hand => hand.refitted(body)) }
+
+fn Hand.refitted(self, body: Body) -> Hand? {
+  :holding(pinch, reach) = @deed else return self
+  Hand { ..self, deed: :holding(try pinch.refitted(body), reach) }
 }
 
 pub fn Hands.lift(edit self, pointer: Int) {
@@ -60,6 +75,7 @@ pub fn Hands.act(edit self, edit body: Body) {
     match edit hand.deed {
       :holding(pinch, reach) => pinch.act(edit body, hand.place + reach)
       :shoving(fingertip) => fingertip.act(edit body, hand.place)
+      :aiming(_) => {}
     }
   }
 }
@@ -69,5 +85,6 @@ pub fn Hands.fittings(self, body: Body) -> List<Fitting> {
     :holding(pinch, _) if hand.tool == :clamp => Fitting.clamp(pinch.span(body))
     :holding(pinch, _) => Fitting.pinch(pinch.span(body))
     :shoving(fingertip) => Fitting.fingertip(fingertip.place)
+    :aiming(from) => Fitting.blade(Segment { from, to: hand.place })
   })
 }

@@ -66,6 +66,14 @@ fn core_of(body: Body, piece: [Int], least_depth: F64) -> List<Point> {
   soundings.filter(((_, depth)) => depth >= least_depth * deepest).map(((point, _)) => point)
 }
 
+pub fn Mount.refitted(self, body: Body) -> Mount? {
+  Mount { ..self, patch: try @patch.refitted(body) }
+}
+
+pub fn Mount.is_cut_by(self, body: Body, blade: Segment) -> Bool {
+  @fitting(body) is :thread(line) and line.crossing(blade) is not none
+}
+
 pub fn Mount.act(self, edit body: Body) {
   pose = @patch.pose(body)
   match @fixing {

@@ -54,6 +54,7 @@ pub view LoadControls() {
 table hint_for(tool: Tool) -> Str {
   :pinch => "Hold a letter to pinch it, and drag to bend it. Start on the bare table to poke and flick."
   :clamp => "A clamp is a pinch that stays when you let go. Press it again to take it off."
+  :snip  => "Tap a letter to notch it, or draw a line to cut along. Threads can be cut too."
 }
 
 pub view ToolControls() {
@@ -63,7 +64,11 @@ pub view ToolControls() {
       <div class="segmented">
         <ToolButton tool={:pinch}><Icon name={icons.hand}/>"Pinch"</ToolButton>
         <ToolButton tool={:clamp}><Icon name={icons.paperclip}/>"Clamp"</ToolButton>
+        <ToolButton tool={:snip}><Icon name={icons.scissors}/>"Snip"</ToolButton>
       </div>
+      <button class="ghost" on.click={studio.recast()}>
+        <Icon name={icons.rotate_ccw}/>"Recast"
+      </button>
     </div>
     <p class="hint">{hint_for(studio.tool)}</p>
   </section>

@@ -44,6 +44,7 @@ fn draw_fitting(pen: Pen, fitting: Fitting, in_sight: Rect) {
     )
     :thread(line) => draw_thread(pen, line)
     :pin(place) => draw_disc(pen, place, pad_radius)
+    :blade(line) => draw_blade(pen, line)
     :pinch(span) => draw_pads(pen, span)
     :clamp(span) => draw_clamp(pen, span)
     :fingertip(place) => draw_disc(pen, place, finger_radius)
@@ -56,6 +57,13 @@ fn draw_thread(pen: Pen, line: Segment) {
   draw_lines(pen, [line], 0.005, gray(170))
   draw_disc(pen, line.from, 0.008)
   draw_disc(pen, line.to, 0.014)
+}
+
+fn draw_blade(pen: Pen, line: Segment) {
+  draw_lines(pen, [line], 0.022, gray(30))
+  pen.set_line_dash([0.03, 0.02])
+  draw_lines(pen, [line], 0.008, gray(255))
+  pen.set_line_dash(List<F64>())
 }
 
 fn draw_pads(pen: Pen, span: Segment) {

@@ -64,3 +64,20 @@ test "a word that's typed in the middle of a pinch isn't held" {
   wait(500ms)
   expect scan(tab, from: 0.4, to: 0.6).all(is_dark)
 }
+
+// An unloaded letter is black inside, so any light there is the edge of a cut.
+fn has_notch(tab: BrowserTab) -> Bool { scan(tab, from: 0.48, to: 0.52).any(color => color.g > 0) }
+
+test "a tap of the scissors cuts a notch, which lasts until the word is recast" {
+  tab = open_unloaded("I")
+  tab.click("Snip")
+  hold_middle(tab)
+  expect not has_notch(tab)
+  tab.pointer_up()
+  tab.click("Pinned")
+  wait(100ms)
+  expect has_notch(tab)
+  tab.click("Recast")
+  wait(100ms)
+  expect not has_notch(tab)
+}

@@ -44,6 +44,9 @@ pub fn Patch.around(body: Body, spot: Point, radius: F64) -> Patch? {
   Patch { spot, firmness, radius, members, lever, spread }
 }
 
+// The same patch after a snip, unless its spot was cut away.
+pub fn Patch.refitted(self, body: Body) -> Patch? { Patch.around(body, @spot, @radius) }
+
 // Spreads out through the triangles, so that a patch never reaches across a gap.
 fn joined_nodes(mesh: Mesh, seed: Int, radius: F64) -> List<Int> {
   near = mesh.triangles.filter(triangle => {
