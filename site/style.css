@@ -19,14 +19,14 @@ main > header {
   flex-wrap: wrap;
   align-items: center;
   justify-content: space-between;
-  gap: 0.6rem 2rem;
+  gap: 0.6rem 1rem;
   padding: 0.8rem var(--gutter);
 }
 
 h1 { margin: 0; font: italic 500 1.55rem/1.2 var(--serif) }
 hgroup p { margin: 0; font-size: 0.8rem; color: var(--muted-foreground) }
 
-.word { display: flex; flex: 0 1 30rem; align-items: center; gap: 0.6rem; min-width: 0 }
+.word { display: flex; flex: 0 1 30rem; align-items: center; gap: 0.6rem; min-width: 0; margin-left: auto }
 .word input { flex: 1; min-width: 0; font-size: 1.2rem; font-weight: 700; letter-spacing: 0.05em }
 .word .segmented { flex: none }
 .face-serif { font-family: var(--serif) }
@@ -40,7 +40,7 @@ hgroup p { margin: 0; font-size: 0.8rem; color: var(--muted-foreground) }
   border-block: 1px solid var(--border);
 }
 
-.stage canvas { position: absolute; width: 100%; height: 100%; touch-action: none }
+.stage canvas { position: absolute; width: 100%; height: 100%; touch-action: none; outline: none }
 
 .tool-snip { cursor: crosshair }
 .tool-pinch, .tool-clamp { cursor: grab }
@@ -89,3 +89,24 @@ hgroup p { margin: 0; font-size: 0.8rem; color: var(--muted-foreground) }
 .filters > h2, .filters > .row { grid-column: 1 / 3 }
 .filters > svg { grid-area: 3 / 2 / 5; width: 4.8rem; align-self: center; stroke: #999; stroke-width: 0.8 }
 .filters circle { fill: #fff2 }
+
+.album {
+  position: absolute;
+  bottom: 0.6rem;
+  left: var(--gutter);
+  display: flex;
+  gap: 0.5rem;
+  max-width: calc(100% - 2 * var(--gutter));
+  overflow-x: auto;
+}
+
+.album button { flex: none; width: auto; padding: 0 }
+.album img { display: block; width: auto; height: 3.4rem; border: 2px solid #ddd; border-radius: 3px }
+
+dialog.still { width: min(64rem, 94vw); max-width: none }
+.still img { display: block; width: 100%; max-height: 70dvh; margin-bottom: 1rem; object-fit: contain }
+
+@media (max-width: 56rem) {
+  h1 { font-size: 1.35rem }
+  .word { flex-basis: 100%; order: 1 }
+}

@@ -60,3 +60,9 @@ test "a flick lights an unloaded word" {
   wait(60ms)
   expect scan(tab).any(is_vivid)
 }
+
+test "the page fits a phone" {
+  tab = open_tab("/")
+  tab.resize(390, 800)
+  expect not tab.overflows_horizontally(css("html"))
+}

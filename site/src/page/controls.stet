@@ -48,6 +48,9 @@ pub view LoadControls() {
       <input type="range" min="0" max="100" value={studio.load} on.input={studio.set_load(value)}/>
       <span class="reading" aria-hidden="true">"{studio.load}%"</span>
     </label>
+    <p class="hint wide-only">
+      "With no load, the letters go dark. Press F to freeze a picture in the middle of a pinch."
+    </p>
   </section>
 }
 

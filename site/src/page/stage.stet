@@ -2,6 +2,7 @@
 import browser
 import ../engine
 import ../lettering/word { longest_word }
+import ./album { Album }
 import ./draw { draw }
 import ./filter_controls
 import ./pointers
@@ -54,6 +55,8 @@ pub view Stage() {
 
   <div class="stage">
     <canvas
+      id="table"
+      tabindex="-1"
       role="img"
       aria-label={
         if @notice.is_empty() { "“{studio.text}” in clear rubber" } else { "A bare light table" }
@@ -67,5 +70,6 @@ pub view Stage() {
       on.mount={await animate(element)}
     ></canvas>
     <p class="notice" role="status">{@notice}</p>
+    <Album/>
   </div>
 }
