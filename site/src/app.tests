@@ -23,6 +23,16 @@ test "a word is dark until it's squeezed, and dark again when it's let go" {
   expect scan(tab).all(is_dark)
 }
 
+test "each letter of a typed name shows color" {
+  tab = open_tab("/")
+  tab.resize(1280, 800)
+  tab.type("Your word", "Happy")
+  wait(3s)
+  for (from, to) in [(0.16, 0.29), (0.33, 0.43), (0.45, 0.57), (0.6, 0.71), (0.75, 0.84)] {
+    expect scan(tab, from: from, to: to).count(is_vivid) > 10
+  }
+}
+
 test "text that can't be cast clears the table, and says why" {
   tab = open_tab("/")
   for (text, notice) in [
