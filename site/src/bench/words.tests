@@ -1,5 +1,8 @@
 // What a load may and may not do to a word that nobody has touched.
+import random
+import ../lettering/alphabet
 import ../lettering/typeface { Typeface }
+import ./rig { Percent }
 import ./watching { Watch }
 
 test "an everyday word stands in the vise, with every letter colored" {
@@ -14,4 +17,35 @@ test "a full squeeze leaves dots and accents as they were typed" {
   (text, face) = each(("José", Typeface.sans), ("Lily", :sans), ("Lettering", :italic))
   var watch = Watch(text, face)
   expect watch.hold(100, 5s) == [] and watch.duller_than(0.25) == []
+}
+
+// Narrow letters, marks and spaces give the others the most room to move.
+const awkward: List<Char> = "fijlrtILT1.,'- ".chars.list()
+
+// Up to five characters. Spaces at the end take no room, but give it a longer word's triangles.
+fn drawn_text(seed: u32) -> Text {
+  var rng = random.new(seed), text = ""
+  for _ in 0..=rng.below(5) {
+    choices = if rng.below(3) == 0 { awkward } else { alphabet.characters }
+    text.push_char(choices[rng.below(choices.size)])
+  }
+
+  text + " ".repeat([0, 2, 7, 7][rng.below(4)])
+}
+
+type Firm = Int where 55 <= it <= 100
+
+test "any word reads as typed at any squeeze, and a firm one colors every letter" (
+  seed: u32,
+  face: Typeface,
+  first: Percent,
+  firm: Firm,
+) {
+  set_time_limit(120s)
+  text = drawn_text(seed)
+  var watch = Watch(text, face)
+  expect (text, watch.hold(first, 500ms)) == (text, [])
+  for _ in 0..2 {
+    expect (text, watch.hold(firm, 1s), watch.duller_than(0.05)) == (text, [], [])
+  }
 }
