@@ -8,16 +8,21 @@ import ../plane/ring { winding }
 import ../rubber/body { Body, top_speed }
 import ../rubber/contact { Contacts, keep_inside, steps_per_search }
 import ../rubber/snip { snipped }
+import ./carriage { Carriage, carriages }
 import ./fitting { Fitting }
 import ./hands { Hands, Tool }
 import ./mount { Mount, pins, threads }
-import ./rig { Percent, Rig, jaws }
+import ./rig { Percent, Rig, Squeeze, jaws }
+import ./seat { Seat, seats }
 
 // A tick is one search for contacts, and the steps that follow it.
 pub const ticks_per_second = 480
 
 // The threads hang from a rail that's this far above the word.
 const rail_height = 0.27
+
+// How far the vise can move any spot on a capital from its place, in ems.
+const play = 0.06
 
 pub type Bench {
   pub readonly body: Body,
@@ -29,6 +34,8 @@ pub type Bench {
   aspect: F64 = 2.0,  // The screen's width over its height.
   walls: Rect = Rect {},
   mounts: List<Mount> = [],
+  carriages: List<Carriage> = [],
+  seats: List<Seat> = [],
   hands: Hands = Hands(),
   still_ticks: Int = 0,
 }
@@ -55,6 +62,8 @@ pub fn Bench.set_rig(edit self, rig: Rig) {
   @body = Body(@body.mesh, @body.grain)
   @walls = jaws(@word_bounds, @slack, 0)
   @hands = Hands()
+  @seats = if rig == :vise { seats(@body, play) } else { [] }
+  @carriages = if rig == :vise { carriages(@body) } else { [] }
   @mounts = match rig {
     :vise => []
     :pins => pins(@body)
@@ -103,11 +112,14 @@ fn Bench.blade_for(self, drawn: Segment) -> Segment {
   Segment { from: nearest.nearest_to(drawn.to), to: drawn.to }
 }
 
+// A piece that's cut comes out of its seat, so that it can gape.
 fn Bench.snip(edit self, blade: Segment) {
   @mounts = @mounts.filter(mount => not mount.is_cut_by(@body, blade))
   cut = snipped(@body, blade) else return
   @contacts = Contacts(cut)
   @mounts = @mounts.filter_map(mount => mount.refitted(cut))
+  @carriages = @carriages.filter_map(carriage => carriage.refitted(cut))
+  @seats = seats(cut, play).filter(seat => @seats.any(other => other.has_shape_of(seat)))
   @hands.refit(cut)
   @body = cut
 }
@@ -123,6 +135,7 @@ pub fn Bench.fittings(self) -> List<Fitting> {
   if @body.positions.is_empty() { return fittings }
   if @rig == :vise { fittings.push(:vise(@walls)) }
   if @rig == :threads { fittings.push(:rail(@rail_y())) }
+  for carriage in @carriages { fittings.append(carriage.fittings(@body)) }
   fittings + @mounts.map(mount => mount.fitting(@body)) + @hands.fittings(@body)
 }
 
@@ -131,11 +144,16 @@ pub fn Bench.tick(edit self) {
 
   wall_step = @wall_step()
   gravity = @body.gravity_for(@rig.weight(@load))
+  hands = @hands.places(@body)
+  for edit seat in @seats { seat.yield_to(@body, hands) }
   @contacts.search(@body)
   for _ in 0..steps_per_search {
     @walls += wall_step
     keep_inside(edit @body, @walls)
     @contacts.push_apart(edit @body)
+    squeeze = if @rig == :vise { Squeeze.between(@walls, @word_bounds) } else { Squeeze {} }
+    for edit seat in @seats { seat.act(edit @body, squeeze) }
+    for carriage in @carriages { carriage.act(edit @body, squeeze) }
     for mount in @mounts { mount.act(edit @body) }
     @hands.act(edit @body)
     @body.step(gravity)

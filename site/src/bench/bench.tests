@@ -93,3 +93,13 @@ test "a letter whose thread is cut falls to the foot of the screen" {
   run(edit bench, 3s)
   expect Rect.around(bench.body.positions).bottom.is_near(bench.in_sight().bottom, 0.01)
 }
+
+test "a letter that's notched in the vise stays upright and lit" {
+  var bench = bench_of("Tip", :vise, 55)
+  run(edit bench, 500ms)
+  draw_blade(edit bench, Point(0.8, 0.1), Point(0.8, 0.3))
+  run(edit bench, 1s)
+  expect bench.seats.size == 3 and bench.carriages.size == 3
+  expect Rect.around(bench.body.positions).height() > 0.9 * bench.word_bounds.height()
+  expect peak_by_piece(bench.body)[3] > 3.0
+}

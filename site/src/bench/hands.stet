@@ -80,6 +80,15 @@ pub fn Hands.act(edit self, edit body: Body) {
   }
 }
 
+// Where each pinch, clamp and fingertip is.
+pub fn Hands.places(self, body: Body) -> List<Point> {
+  @all.filter_map(hand => match hand.deed {
+    :holding(pinch, _) => pinch.place(body)
+    :shoving(fingertip) => fingertip.place
+    :aiming(_) => none
+  })
+}
+
 pub fn Hands.fittings(self, body: Body) -> List<Fitting> {
   @all.map(hand => match hand.deed {
     :holding(pinch, _) if hand.tool == :clamp => Fitting.clamp(pinch.span(body))

@@ -2,6 +2,7 @@
 import ../plane/point { Point, Segment }
 import ../rubber/body { Body }
 import ../rubber/patch { Patch, Pose }
+import ../rubber/piece { pieces_of }
 import ./fitting { Fitting }
 
 const patch_radius = 0.06
@@ -36,8 +37,8 @@ const least_stance = 0.3
 // The lowest spots on each piece's left and right, or the highest if `down` is negative.
 fn extremities(body: Body, down: F64, least_depth: F64) -> List<Patch> {
   var spots = List<Point>()
-  for piece in body.mesh.pieces() {
-    core = core_of(body, piece, least_depth)
+  for piece in pieces_of(body) {
+    core = piece.core(body, least_depth)
     left = farthest(core, Point(-sideways_lean, down))
     right = farthest(core, Point(sideways_lean, down))
     if left.distance_to(right) >= least_stance {
@@ -52,18 +53,6 @@ fn extremities(body: Body, down: F64, least_depth: F64) -> List<Patch> {
 
 fn farthest(points: [Point], way: Point) -> Point {
   points.max_by(point => point.dot(way)) else panic("a piece has a core")
-}
-
-// The nodes that are deep enough in a piece to hold it by.
-fn core_of(body: Body, piece: [Int], least_depth: F64) -> List<Point> {
-  rim = body.rim.map(edge => edge.segment(body.mesh.nodes))
-  soundings = piece.map(node => {
-    point = body.mesh.nodes[node]
-    (point, rim.map(edge => edge.distance_to(point)).min() else 0.0)
-  })
-
-  deepest = soundings.map(((_, depth)) => depth).max() else 0.0
-  soundings.filter(((_, depth)) => depth >= least_depth * deepest).map(((point, _)) => point)
 }
 
 pub fn Mount.refitted(self, body: Body) -> Mount? {

@@ -26,8 +26,8 @@ const clearance = 0.1
 const first_touch = 0.1
 
 // The share of the word's width and height that a closed vise takes away.
-const most_narrowing = 0.14
-const most_flattening = 0.1
+const most_narrowing = 0.11
+const most_flattening = 0.09
 
 // Where the vise's four jaws stand. `slack` is the room that there is between the letters.
 pub fn jaws(word: Rect, slack: F64, load: Percent) -> Rect {
@@ -38,3 +38,18 @@ pub fn jaws(word: Rect, slack: F64, load: Percent) -> Rect {
   if share < first_touch { return open + (snug - open) * (share / first_touch) }
   snug + (closed - snug) * ((share - first_touch) / (1.0 - first_touch))
 }
+
+// How a word would shrink toward its middle, if all of it gave way evenly.
+pub data Squeeze { middle: Point = Point {}, scale: Point = Point(1.0, 1.0) }
+
+// Jaws that are still open don't stretch the word.
+pub fn Squeeze.between(jaws: Rect, word: Rect) -> Squeeze {
+  opening = max(0.0, word.top - jaws.top)
+  room = jaws.grown(-opening, -opening)
+  Squeeze {
+    middle: word.middle(),
+    scale: Point(room.width() / word.width(), room.height() / word.height()),
+  }
+}
+
+pub fn Squeeze.moved(self, point: Point) -> Point { @middle + (point - @middle).scaled(@scale) }

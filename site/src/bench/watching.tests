@@ -119,6 +119,18 @@ pub fn gap_between(one: [Int], other: [Int], body: Body) -> F64 {
   least
 }
 
+// The letters that don't touch the next one.
+pub fn Watch.loose_letters(self) -> List<Char> {
+  var loose = List<Char>()
+  for i in 1..@letters.size {
+    (left, right) = (@letters[i - 1], @letters[i])
+    if left.pieces.is_empty() or right.pieces.is_empty() { continue }
+    if left.distance_to(right, @bench.body) > 0.6 * @bench.body.grain { loose.push(left.character) }
+  }
+
+  loose
+}
+
 // How far each node's color is from gray, between crossed filters.
 fn Watch.chromas(self) -> List<Int> {
   scope = Polariscope(Filters {})

@@ -3,13 +3,14 @@ import random
 import ../lettering/alphabet
 import ../lettering/typeface { Typeface }
 import ./rig { Percent }
-import ./watching { Watch }
+import ./watching { Watch, gap_between }
 
 test "an everyday word stands in the vise, with every letter colored" {
   set_time_limit(120s)
   var watch = Watch(each("Happy", "love", "Maya", "Thank you", "Привет"))
   expect watch.hold(55, 3s) == [] and watch.duller_than(0.25) == []
   expect watch.hold(55, 17s) == [] and watch.duller_than(0.25) == []
+  expect watch.loose_letters() == []
 }
 
 test "a full squeeze leaves dots and accents as they were typed" {
@@ -17,6 +18,18 @@ test "a full squeeze leaves dots and accents as they were typed" {
   (text, face) = each(("José", Typeface.sans), ("Lily", :sans), ("Lettering", :italic))
   var watch = Watch(text, face)
   expect watch.hold(100, 5s) == [] and watch.duller_than(0.25) == []
+}
+
+test "a full squeeze never joins an i to its dot" {
+  var watch = Watch("ii", each(Typeface.all))
+  expect watch.hold(100, 1s) == []
+  pieces = watch.bench.body.mesh.pieces()
+  expect gap_between(pieces[0], pieces[1], watch.bench.body) > 0.015
+}
+
+test "a space stays open between the stiffest letters" {
+  var watch = Watch("III III")
+  expect watch.hold(100, 1s) == []
 }
 
 // Narrow letters, marks and spaces give the others the most room to move.

@@ -20,7 +20,7 @@ table grain_for(length: Int) -> F64 {
   else  => 0.034
 }
 
-// `slack` is how much narrower the word would be if its letters touched.
+// `slack` is how much narrower the word would be if its letters touched, and its spaces stayed.
 pub data Casting { mesh: Mesh = Mesh {}, grain: F64, slack: F64 = 0.0 }
 
 pub fn cast_word(word: Word, face: Typeface) -> Casting {
@@ -54,7 +54,7 @@ fn Line.add(edit self, points: [Point]) -> Point {
   var shift = Point {}
   if not @points.is_empty() {
     shift.x = @tightest_shift(points) + @space
-    @slack += letter_gap + @space
+    if @space == 0.0 { @slack += letter_gap }
   }
 
   placed = points.map(point => point + shift)

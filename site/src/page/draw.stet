@@ -36,6 +36,7 @@ fn draw_picture(pen: Pen, picture: Picture) {
 fn draw_fitting(pen: Pen, fitting: Fitting, in_sight: Rect) {
   match fitting {
     :vise(jaws) => draw_vise(pen, jaws, in_sight)
+    :stud(place) => draw_stud(pen, place)
     :rail(y) => draw_lines(
       pen,
       [Segment { from: Point(in_sight.left, y), to: Point(in_sight.right, y) }],
@@ -89,6 +90,14 @@ fn draw_disc(pen: Pen, middle: Point, radius: F64) {
   pen.fill_style = gray(70)
   pen.fill()
   stroke(pen, 0.005, gray(200))
+}
+
+fn draw_stud(pen: Pen, middle: Point) {
+  pen.begin_path()
+  pen.arc(middle.x, middle.y, 0.016, 0, tau)
+  pen.fill_style = gray(44)
+  pen.fill()
+  stroke(pen, 0.005, gray(100))
 }
 
 const jaw_thickness = 0.05

@@ -21,6 +21,20 @@ test "a letter lights up while it's pinched" {
   expect scan(tab, from: 0.4, to: 0.6).all(is_dark)
 }
 
+test "a pinch lights one letter of an unloaded word, which goes dark when it's let go" {
+  tab = open_unloaded("Lily")
+  tab.resize(1280, 800)
+  wait(500ms)
+  expect scan(tab).all(is_dark)
+  point_at(tab, 0.33, 0.45)
+  tab.pointer_down()
+  wait(500ms)
+  expect scan(tab, 0.45, 0.3, 0.36).count(is_vivid) > 10
+  tab.pointer_up()
+  wait(4s)
+  expect scan(tab, 0.45).all(is_dark)
+}
+
 test "a pinched letter follows the pointer" {
   tab = open_unloaded("I")
   hold_middle(tab)

@@ -23,6 +23,9 @@ pub fn Point.times(self, other: Point) -> Point {
 
 pub fn Point.conjugate(self) -> Point { Point(@x, -@y) }
 
+// Stretched by one factor across, and by another down.
+pub fn Point.scaled(self, scale: Point) -> Point { Point(@x * scale.x, @y * scale.y) }
+
 // A vector of zero has no direction, and stays zero.
 pub fn Point.unit(self) -> Point {
   length = @length()

@@ -1,0 +1,35 @@
+// One separate piece of rubber, such as a letter or its dot.
+import ../plane/point { Point }
+import ../plane/rect { Rect }
+import ./body { Body }
+import ./mesh { Edge }
+
+// `bounds` are in the rubber as it was cast.
+pub data Piece { nodes: List<Int>, rim: List<Edge>, bounds: Rect }
+
+pub fn pieces_of(body: Body) -> List<Piece> {
+  leaving = Map.of(body.rim, edge => (edge.from, edge))
+  body.mesh.pieces().map(nodes => Piece {
+    nodes,
+    rim: nodes.filter_map(node => leaving.get(node)),
+    bounds: Rect.around(nodes.map(node => body.mesh.nodes[node])),
+  })
+}
+
+pub fn Piece.size(self) -> F64 { max(@bounds.width(), @bounds.height()) }
+
+// Whether it's too small to be a letter, as a dot, an accent or a comma is.
+pub fn Piece.is_mark(self) -> Bool { @size() < 0.45 }
+
+// The nodes that are deep enough in the piece to hold it by. `least_depth` is a share of the
+// deepest.
+pub fn Piece.core(self, body: Body, least_depth: F64) -> List<Point> {
+  rim = @rim.map(edge => edge.segment(body.mesh.nodes))
+  soundings = @nodes.map(node => {
+    point = body.mesh.nodes[node]
+    (point, rim.map(edge => edge.distance_to(point)).min() else 0.0)
+  })
+
+  deepest = soundings.map(((_, depth)) => depth).max() else 0.0
+  soundings.filter(((_, depth)) => depth >= least_depth * deepest).map(((point, _)) => point)
+}
