@@ -64,6 +64,25 @@ test "each rig has its own load, which lights the word" {
   expect scan(tab, from: 0.15, to: 0.85).count(is_vivid) > 5
 }
 
+test "a hanging word goes dark below its rail when the weight comes off" {
+  set_time_limit(120s)
+  tab = open_tab("/")
+  tab.resize(1280, 800)
+  tab.click("Hanging")
+  tab.click("Italic")
+  tab.type("Your word", "Lettering")
+  tab.type("Weight", "100")
+  wait(4s)
+  expect scan(tab).count(is_vivid) > 5
+  tab.type("Weight", "0")
+  wait(10s)
+  expect scan(tab).all(is_dark)
+
+  // The letters' edges cross the middle of the canvas, and nothing is above the rail.
+  expect scan(tab, from: 0.05, to: 0.2).any(color => color.g > 0)
+  expect [0.04, 0.08, 0.12].all(down => scan(tab, down).all(color => color.g == 0))
+}
+
 test "a flick lights an unloaded word" {
   tab = open_unloaded("HEM")
   tab.click("Flick")

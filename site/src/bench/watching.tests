@@ -4,7 +4,7 @@ import ../lettering/typeface { Typeface }
 import ../lettering/typeset { cast_word }
 import ../lettering/word { Word }
 import ../light/filters { Filters }
-import ../light/polariscope { Polariscope }
+import ../light/polariscope { Polariscope, black }
 import ../plane/point { Point }
 import ../rubber/body { Body }
 import ./bench { Bench, ticks_per_second }
@@ -150,4 +150,13 @@ pub fn Watch.duller_than(self, share: F64) -> List<Char> {
       F64(nodes.count(node => chromas[node] > 80)) < share * F64(nodes.size)
     })
     .map(letter => letter.character)
+}
+
+// Whether the whole word is black, and every spot is back where it was cast.
+pub fn Watch.is_dark_and_home(self) -> Bool {
+  (body, scope) = (@bench.body, Polariscope(Filters {}))
+  body.stresses().all(stress => scope.color_of(stress.leveled()) == black)
+    and @letters.all(letter => {
+      letter.nodes().all(node => body.positions[node].distance_to(body.mesh.nodes[node]) < 0.01)
+    })
 }

@@ -2,7 +2,7 @@
 import random
 import ../lettering/alphabet
 import ../lettering/typeface { Typeface }
-import ./rig { Percent }
+import ./rig { Percent, Rig }
 import ./watching { Watch, gap_between }
 
 test "an everyday word stands in the vise, with every letter colored" {
@@ -30,6 +30,19 @@ test "a full squeeze never joins an i to its dot" {
 test "a space stays open between the stiffest letters" {
   var watch = Watch("III III")
   expect watch.hold(100, 1s) == []
+}
+
+test "taking a full load off gives the word back" {
+  set_time_limit(120s)
+  (text, face, rig) = each(
+    ("Typography", Typeface.sans, Rig.pins),
+    ("Lettering", :italic, :threads),
+    ("Lettering", :italic, :vise),
+  )
+
+  var watch = Watch(text, face, rig)
+  seen = watch.hold(55, 5s) + watch.hold(100, 4s) + watch.hold(0, 10s)
+  expect watch.is_dark_and_home() and seen == []
 }
 
 // Narrow letters, marks and spaces give the others the most room to move.
