@@ -75,3 +75,24 @@ test "any word reads as typed at any squeeze, and a firm one colors every letter
     expect (text, watch.hold(firm, 1s), watch.duller_than(0.05)) == (text, [], [])
   }
 }
+
+// A load, and for how many tenths of a second it's held.
+type Tenths = Int where 1 <= it <= 6
+type Loads = List<(Percent, Tenths)> where it.size <= 3
+
+test "any word reads as typed under any loads in any rig, and is dark and home once they're off" (
+  seed: u32,
+  face: Typeface,
+  rig: Rig,
+  loads: Loads,
+) {
+  set_time_limit(120s)
+  text = drawn_text(seed)
+  var watch = Watch(text, face, rig)
+  for (load, tenths) in loads {
+    expect (text, watch.hold(load, 100ms * tenths)) == (text, [])
+  }
+
+  expect (text, watch.hold(100, 500ms)) == (text, [])
+  expect (text, watch.hold(0, 10s), watch.is_dark_and_home()) == (text, [], true)
+}
