@@ -21,9 +21,6 @@ pub const ticks_per_second = 480
 // The threads hang from a rail that's this far above the word.
 const rail_height = 0.27
 
-// How far the vise can move any spot on a capital from its place, in ems.
-const play = 0.06
-
 pub type Bench {
   pub readonly body: Body,
   word_bounds: Rect,
@@ -62,7 +59,7 @@ pub fn Bench.set_rig(edit self, rig: Rig) {
   @body = Body(@body.mesh, @body.grain)
   @walls = jaws(@word_bounds, @slack, 0)
   @hands = Hands()
-  @seats = if rig == :vise { seats(@body, play) } else { [] }
+  @seats = seats(@body, rig.play)
   @carriages = if rig == :vise { carriages(@body) } else { [] }
   @mounts = match rig {
     :vise => []
@@ -112,14 +109,18 @@ fn Bench.blade_for(self, drawn: Segment) -> Segment {
   Segment { from: nearest.nearest_to(drawn.to), to: drawn.to }
 }
 
-// A piece that's cut comes out of its seat, so that it can gape.
+// A piece that's cut, or whose thread is, comes out of its seat, so that it can gape or fall.
 fn Bench.snip(edit self, blade: Segment) {
+  for mount in @mounts.filter(mount => mount.is_cut_by(@body, blade)) {
+    @seats = @seats.filter(seat => not mount.is_on(@body, seat.piece))
+  }
+
   @mounts = @mounts.filter(mount => not mount.is_cut_by(@body, blade))
   cut = snipped(@body, blade) else return
   @contacts = Contacts(cut)
   @mounts = @mounts.filter_map(mount => mount.refitted(cut))
   @carriages = @carriages.filter_map(carriage => carriage.refitted(cut))
-  @seats = seats(cut, play).filter(seat => @seats.any(other => other.has_shape_of(seat)))
+  @seats = seats(cut, @rig.play).filter(seat => @seats.any(other => other.has_shape_of(seat)))
   @hands.refit(cut)
   @body = cut
 }

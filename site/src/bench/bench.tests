@@ -103,3 +103,36 @@ test "a letter that's notched in the vise stays upright and lit" {
   expect Rect.around(bench.body.positions).height() > 0.9 * bench.word_bounds.height()
   expect peak_by_piece(bench.body)[3] > 3.0
 }
+
+test "a cut thread drops its own letter, and no other" {
+  var bench = bench_of("I I", :threads, 50)
+  draw_blade(edit bench, Point(-0.2, -0.2), Point(0.4, -0.2))
+  run(edit bench, 1s)
+  drops = bench.body.mesh.pieces().map(piece => {
+    bench.body.positions[piece[0]].y - bench.body.mesh.nodes[piece[0]].y
+  })
+
+  expect drops[0] > 0.3 and drops[1] < 0.05
+}
+
+test "a hand can carry a hanging letter out of its seat, and it goes back when it's let go" {
+  var bench = bench_of("I", :threads, 0)
+  middle = bench.word_bounds.middle()
+  bench.press(1, :pinch, middle)
+  bench.move(1, middle + Point(0.3, -0.3))
+  run(edit bench, 1s)
+  expect Rect.around(bench.body.positions).middle().distance_to(middle) > 0.3
+  bench.lift(1)
+  run(edit bench, 3s)
+  expect Rect.around(bench.body.positions).middle().distance_to(middle) < 0.01
+}
+
+test "a poke and a drag each light a letter, in every rig" {
+  var bench = bench_of("T", each(Rig.all), 0)
+
+  // The first is on the bare table above the T's arm, and the second is on the arm.
+  bench.press(1, :pinch, bench.word_bounds.at(Point(0.1, each(-0.2, 0.1))))
+  bench.move(1, bench.word_bounds.at(Point(0.1, 0.8)))
+  run(edit bench, 300ms)
+  expect peak_orders(bench.body) > 3.0
+}

@@ -2,16 +2,16 @@
 import ../plane/point { Point, Segment }
 import ../rubber/body { Body }
 import ../rubber/patch { Patch, Pose }
-import ../rubber/piece { pieces_of }
+import ../rubber/piece { Piece, pieces_of }
 import ./fitting { Fitting }
 
 const patch_radius = 0.06
 const thread_stiffness = 1.0
 
-// How far from the rim each goes in, as a share of the farthest that it could. A thread can hold up
-// a hairline.
+// How far from the rim each goes in, as a share of the farthest that it could. A letter that hung
+// by a hairline would slump into its seat, and show little color.
 const pin_depth = 0.6
-const thread_depth = 0.25
+const thread_depth = 0.5
 
 pub type Mount { patch: Patch, fixing: Fixing }
 
@@ -57,6 +57,10 @@ fn farthest(points: [Point], way: Point) -> Point {
 
 pub fn Mount.refitted(self, body: Body) -> Mount? {
   Mount { ..self, patch: try @patch.refitted(body) }
+}
+
+pub fn Mount.is_on(self, body: Body, piece: Piece) -> Bool {
+  @patch.spot.find_nearest(body.mesh.nodes) is some(node) and piece.nodes.has(node)
 }
 
 pub fn Mount.is_cut_by(self, body: Body, blade: Segment) -> Bool {

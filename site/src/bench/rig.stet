@@ -4,17 +4,18 @@ import ../plane/rect { Rect }
 
 pub type Percent = Int where 0 <= it <= 100
 
-pub table Rig | label: Str  | load_label: Str {
-  vise        | "In a vise" | "Squeeze"
-  pins        | "Pinned"    | "Lean"
-  threads     | "Hanging"   | "Weight"
+// `play` is how far a load can move any spot on a capital from its place, in ems.
+pub table Rig | label: Str  | load_label: Str | play: F64 {
+  vise        | "In a vise" | "Squeeze"       | 0.06
+  pins        | "Pinned"    | "Lean"          | 0.12
+  threads     | "Hanging"   | "Weight"        | 0.09
 }
 
 // The weight of a square em of rubber. The table is level until a load tips it.
 pub fn Rig.weight(self, load: Percent) -> Point {
   heaviest = match self {
     :vise => Point {}
-    :pins => Point(0.025, 0.0)
+    :pins => Point(0.04, 0.0)
     :threads => Point(0.0, 0.1)
   }
 
