@@ -45,6 +45,13 @@ test "taking a full load off gives the word back" {
   expect watch.is_dark_and_home() and seen == []
 }
 
+test "serifs that a lean has snagged come free once it's off" {
+  set_time_limit(120s)
+  (text, face) = each(("Wyvern", Typeface.italic), ("Typography", :italic), ("aljwwym", :serif))
+  var watch = Watch(text, face, :pins)
+  expect watch.hold(100, 1s) == [] and watch.hold(0, 10s) == [] and watch.is_dark_and_home()
+}
+
 // Narrow letters, marks and spaces give the others the most room to move.
 const awkward: List<Char> = "fijlrtILT1.,'- ".chars.list()
 
