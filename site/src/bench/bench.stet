@@ -34,6 +34,7 @@ pub type Bench {
   carriages: List<Carriage> = [],
   seats: List<Seat> = [],
   hands: Hands = Hands(),
+  idle_ticks: Int = 0,  // Since the player last did anything.
   still_ticks: Int = 0,
 }
 
@@ -77,10 +78,16 @@ pub fn Bench.adjust(edit self, load: Percent, aspect: F64) {
   @wake()
 }
 
-// Once nothing has moved for a while, there's no need to tick until something changes.
-pub fn Bench.is_settled(self) -> Bool { @still_ticks > ticks_per_second }
+// Once nothing has moved for a while, there's no need to tick until something changes. A snag
+// is still too, so it's first given time to slip.
+pub fn Bench.is_settled(self) -> Bool {
+  @still_ticks > ticks_per_second and @idle_ticks > 2 * ticks_before_slipping
+}
 
-pub fn Bench.wake(edit self) { @still_ticks = 0 }
+pub fn Bench.wake(edit self) {
+  @idle_ticks = 0
+  @still_ticks = 0
+}
 
 // The part of the table that fills the screen.
 pub fn Bench.in_sight(self) -> Rect {
@@ -147,11 +154,12 @@ pub fn Bench.tick(edit self) {
   gravity = @body.gravity_for(@rig.weight(@load))
   hands = @hands.places(@body)
   for edit seat in @seats { seat.yield_to(@body, hands) }
+  can_slip = hands.is_empty() and @is_left_to_rest()
   @contacts.search(@body)
   for _ in 0..steps_per_search {
     @walls += wall_step
     keep_inside(edit @body, @walls)
-    @contacts.push_apart(edit @body)
+    if not can_slip { @contacts.push_apart(edit @body) }
     squeeze = if @rig == :vise { Squeeze.between(@walls, @word_bounds) } else { Squeeze {} }
     for edit seat in @seats { seat.act(edit @body, squeeze) }
     for carriage in @carriages { carriage.act(edit @body, squeeze) }
@@ -160,7 +168,19 @@ pub fn Bench.tick(edit self) {
     @body.step(gravity)
   }
 
+  @idle_ticks += 1
   @still_ticks = if @body.is_still() { @still_ticks + 1 } else { 0 }
+}
+
+// Long enough for the jaws to open, and for a flick to die down.
+const ticks_before_slipping = ticks_per_second * 3 / 2
+
+// A load can snag one serif behind another. So when a word is left to rest with every piece close
+// to its seat, they may slip over each other, and then nothing can keep one from home.
+fn Bench.is_left_to_rest(self) -> Bool {
+  if @load > 0 or @idle_ticks <= ticks_before_slipping { return false }
+  is_all_seated = @seats.sum(seat => seat.piece.nodes.size) == @body.positions.size
+  is_all_seated and @seats.all(seat => seat.is_nearly_home(@body))
 }
 
 // The share of the way to their goal that the walls go in a step, if the rubber can keep ahead.

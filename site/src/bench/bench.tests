@@ -136,3 +136,13 @@ test "a poke and a drag each light a letter, in every rig" {
   run(edit bench, 300ms)
   expect peak_orders(bench.body) > 3.0
 }
+
+test "a letter that's held against the next goes on pressing it, however long it's left" {
+  var bench = bench_of("II", :pins, 0)
+  top = bench.word_bounds.at(Point(0.25, 0.1))
+  bench.press(1, :clamp, top)
+  bench.move(1, top + Point(0.1, 0.0))
+  bench.lift(1)
+  run(edit bench, 3s)
+  expect peak_by_piece(bench.body)[1] > 1.0
+}
