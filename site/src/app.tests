@@ -83,6 +83,14 @@ test "a hanging word goes dark below its rail when the weight comes off" {
   expect [0.04, 0.08, 0.12].all(down => scan(tab, down).all(color => color.g == 0))
 }
 
+test "the hint says that hooked letters may stay colored, and how to free them" {
+  tab = open_tab("/")
+  expect tab.has_text(
+    css(".hint.wide-only"),
+    "stay colored until you pull them apart or press Recast",
+  )
+}
+
 test "a flick lights an unloaded word" {
   tab = open_unloaded("HEM")
   tab.click("Flick")

@@ -49,7 +49,8 @@ pub view LoadControls() {
       <span class="reading" aria-hidden="true">"{studio.load}%"</span>
     </label>
     <p class="hint wide-only">
-      "With no load, the letters go dark. Press F to freeze a picture in the middle of a pinch."
+      "With no load, the letters go dark. Any that you hook together may stay colored until you "
+      "pull them apart or press Recast. Press F to freeze a picture in the middle of a pinch."
     </p>
   </section>
 }
