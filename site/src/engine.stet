@@ -4,6 +4,7 @@ import ./bench/frame { Frame, frame_of }
 import ./bench/hands { Tool }
 import ./bench/rig { Percent, Rig }
 import ./lettering/typeface { Typeface }
+import ./lettering/typeset { cast_word }
 import ./lettering/word { Word, no_word }
 import ./light/filters { Filters }
 import ./plane/point { Point }
@@ -25,6 +26,21 @@ pub type Command =
 export fn start() -> Engine { Engine { bench: Bench(no_word, :sans, :vise) } }
 
 export fn Engine.obey(edit self, command: Command) {
+  // The rubber is the word that was cast, joined as it was cast, until scissors are lifted.
+  claim match command {
+    :cast(word, face, _) => identical(@bench.body.mesh, cast_word(word, face).mesh)
+    :lift(pointer) if (old @bench).has_scissors(pointer) => true
+    else => identical(@bench.body.mesh, old @bench.body.mesh)
+  }
+
+  // A pointer only holds scissors from when it presses with them until it's lifted.
+  claim if command is :lift(pointer) | :cancel(pointer) { not @bench.has_scissors(pointer) }
+  claim every pointer: Int {
+    if @bench.has_scissors(pointer) and not (old @bench).has_scissors(pointer) {
+      command is :press(pressed, :snip, _) and pressed == pointer
+    }
+  }
+
   match command {
     :cast(word, face, rig) => @bench = Bench(word, face, rig)
     :set_rig(rig) => @bench.set_rig(rig)
@@ -40,6 +56,11 @@ export fn Engine.obey(edit self, command: Command) {
 
 // Lets time pass, and returns whether anything moved.
 export fn Engine.advance(edit self, load: Percent, aspect: F64, seconds: F64) -> Bool {
+  claim identical(@bench.body.mesh, old @bench.body.mesh)
+  claim every pointer: Int {
+    @bench.has_scissors(pointer) == (old @bench).has_scissors(pointer)
+  }
+
   @bench.adjust(load, aspect)
   if @bench.is_settled() { return false }
 

@@ -39,6 +39,8 @@ pub type Bench {
 }
 
 pub fn Bench.new(word: Word, face: Typeface, rig: Rig) -> Bench {
+  claim identical(result.body.mesh, cast_word(word, face).mesh)
+
   casting = cast_word(word, face)
   body = Body(casting.mesh, casting.grain)
   var bench = Bench {
@@ -96,6 +98,8 @@ pub fn Bench.in_sight(self) -> Rect {
   least.grown(max(spare_width, 0.0) / 2.0, max(-spare_width / @aspect, 0.0) / 2.0)
 }
 
+pub spec fn Bench.has_scissors(self, pointer: Int) -> Bool { @hands.has_scissors(pointer) }
+
 pub fn Bench.press(edit self, pointer: Int, tool: Tool, place: Point) {
   @hands.press(@body, pointer, tool, place)
 }
@@ -118,6 +122,10 @@ fn Bench.blade_for(self, drawn: Segment) -> Segment {
 
 // A piece that's cut, or whose thread is, comes out of its seat, so that it can gape or fall.
 fn Bench.snip(edit self, blade: Segment) {
+  claim every other: Int {
+    if @has_scissors(other) { (old self).has_scissors(other) }
+  }
+
   for mount in @mounts.filter(mount => mount.is_cut_by(@body, blade)) {
     @seats = @seats.filter(seat => not mount.is_on(@body, seat.piece))
   }

@@ -11,10 +11,16 @@ type Deed = holding(pinch: Pinch, reach: Point) | shoving(Fingertip) | aiming(fr
 
 // A clamp that has been left on the rubber has no pointer.
 type Hand { pointer: Int?, tool: Tool, place: Point, deed: Deed }
+  claim (@deed is :aiming(_)) == (@tool == :snip)
 
 pub type Hands { all: List<Hand> }
 
 pub fn Hands.new() -> Hands { Hands { all: [] } }
+
+// Whether a pointer is down with the scissors.
+pub spec fn Hands.has_scissors(self, pointer: Int) -> Bool {
+  @all.any(hand => hand.pointer == pointer and hand.tool == :snip)
+}
 
 pub fn Hands.press(edit self, body: Body, pointer: Int, tool: Tool, place: Point) {
   @cancel(pointer)
@@ -40,6 +46,8 @@ fn Hand.is_clamp_near(self, body: Body, place: Point) -> Bool {
 }
 
 pub fn Hands.move(edit self, pointer: Int, place: Point) {
+  claim every other: Int { @has_scissors(other) == (old self).has_scissors(other) }
+
   for edit hand in @all {
     if hand.pointer == pointer { hand.place = place }
   }
@@ -52,7 +60,13 @@ pub fn Hands.blade_of(self, pointer: Int) -> Segment? {
 }
 
 // Takes hold again after a snip, wherever there's still rubber to hold.
-pub fn Hands.refit(edit self, body: Body) { @all = @all.filter_map(hand => hand.refitted(body)) }
+pub fn Hands.refit(edit self, body: Body) {
+  claim every other: Int {
+    if @has_scissors(other) { (old self).has_scissors(other) }
+  }
+
+  @all = @all.filter_map(hand => hand.refitted(body))
+}
 
 fn Hand.refitted(self, body: Body) -> Hand? {
   :holding(pinch, reach) = @deed else return self
@@ -60,6 +74,10 @@ fn Hand.refitted(self, body: Body) -> Hand? {
 }
 
 pub fn Hands.lift(edit self, pointer: Int) {
+  claim every other: Int {
+    @has_scissors(other) == (other != pointer and (old self).has_scissors(other))
+  }
+
   for edit hand in @all {
     if hand.pointer == pointer and hand.tool == :clamp { hand.pointer = none }
   }

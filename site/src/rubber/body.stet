@@ -29,6 +29,8 @@ pub type Body {
   masses: List<F64>,
   elements: List<Element>,
 }
+  // The outline that's drawn and touched is always that of the triangles.
+  claim @rim == @mesh.rim()
 
 pub fn Body.new(take mesh: Mesh, grain: F64) -> Body {
   positions = copy mesh.nodes
