@@ -1,7 +1,7 @@
 // Sets a word on one baseline, with its letters tight but not touching, and casts it in rubber.
 import ../plane/point { Point }
 import ../plane/rect { Rect }
-import ../rubber/mesh { Mesh }
+import ../rubber/mesh { Mesh, Triangle }
 import ../rubber/mold
 import ./outline { outline_of }
 import ./typeface { Glyph, Typeface }
@@ -20,15 +20,67 @@ table grain_for(length: Int) -> F64 {
   else  => 0.034
 }
 
-// `slack` is how much narrower the word would be if its letters touched, and its spaces stayed.
-pub data Casting { mesh: Mesh = Mesh {}, grain: F64, slack: F64 = 0.0 }
+// `shifts` has how far each character was moved to its place. `slack` is how much narrower the word
+// would be if its letters touched, and its spaces stayed.
+pub data Casting { mesh: Mesh = Mesh {}, grain: F64, shifts: List<Point> = [], slack: F64 = 0.0 }
+
+// The rubber of one character, if it were cast alone.
+fn cast_alone(character: Char, face: Typeface, grain: F64) -> Mesh {
+  mold.cast(outline_of(face.glyph(character), grain), grain)
+}
+
+// Whether a mesh is made of these characters and nothing else, in order, each moved by its shift.
+spec fn spells(
+  nodes: [Point],
+  triangles: [Triangle],
+  characters: [Char],
+  shifts: [Point],
+  face: Typeface,
+  grain: F64,
+) -> Bool {
+  if characters.size != shifts.size { return false }
+  if characters.is_empty() { return nodes.is_empty() and triangles.is_empty() }
+  last = characters.size - 1
+  letter = cast_alone(characters[last], face, grain)
+  first_node = nodes.size - letter.nodes.size
+  first_triangle = triangles.size - letter.triangles.size
+  first_node >= 0
+    and first_triangle >= 0
+    and (every i, node in letter.nodes { identical(nodes[first_node + i], node + shifts[last]) })
+    and (every i, own in letter.triangles {
+      triangles[first_triangle + i].is_after(own, first_node)
+    })
+    and spells(
+      nodes[..first_node],
+      triangles[..first_triangle],
+      characters[..last],
+      shifts[..last],
+      face,
+      grain,
+    )
+}
 
 pub fn cast_word(word: Word, face: Typeface) -> Casting {
+  claim spells(
+    result.mesh.nodes, result.mesh.triangles, word.characters, result.shifts, face, result.grain,
+  )
+  claim result.shifts.all(shift => shift.y == 0.0)
+
   var casting = Casting { grain: grain_for(word.characters.size) }, line = Line {}
-  for glyph in glyphs_for(word, face) {
+  for done, glyph in glyphs_for(word, face) {
+    invariant spells(
+      casting.mesh.nodes,
+      casting.mesh.triangles,
+      word.characters[..done],
+      casting.shifts,
+      face,
+      casting.grain,
+    )
+
     rings = outline_of(glyph, casting.grain)
     shift = line.add(rings.flat_map(ring => ring.points))
     casting.mesh.add(mold.cast(rings, casting.grain), shift)
+    casting.shifts.push(shift)
   }
 
   casting.slack = line.slack
@@ -37,6 +89,7 @@ pub fn cast_word(word: Word, face: Typeface) -> Casting {
 
 fn glyphs_for(word: Word, face: Typeface) -> List<Glyph> {
   claim result.map(glyph => glyph.character) == word.characters
+  claim every i, glyph in result { glyph == face.glyph(word.characters[i]) }
 
   word.characters.map(character => face.glyph(character))
 }

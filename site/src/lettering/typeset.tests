@@ -72,4 +72,31 @@ test "no letter is cast inside another" (picks: Picks, face: Typeface) {
   expect rim.all(edge => winding(rim, edge.at(0.5) - edge.direction().turned() * 1e-7) == 0)
 }
 
+type Dozen = List<u16> where it.size <= 12
+
+test "the letters of any word stand left to right, each with its own pieces and holes" (
+  picks: Dozen,
+  face: Typeface,
+) {
+  word = Word {
+    characters: picks.map(pick => alphabet.characters[pick % alphabet.characters.size]),
+  }
+
+  casting = cast_word(word, face)
+  var pieces = 0, holes = 0, before: Rect? = none
+  for i, character in word.characters {
+    rings = outline_of(face.glyph(character), casting.grain)
+    if rings.is_empty() { continue }
+    pieces += rings.count(ring => ring.area() > 0.0)
+    holes += rings.count(ring => ring.area() < 0.0)
+    bounds =
+      Rect.around(rings.flat_map(ring => ring.points).map(point => point + casting.shifts[i]))
+    expect before is none
+      or before is some(left) and left.middle().x < bounds.left and left.right < bounds.middle().x
+    before = bounds
+  }
+
+  expect (casting.mesh.pieces().size, holes_in(casting.mesh)) == (pieces, holes)
+}
+
 expect mesh_of("  ", :serif) == Mesh {}

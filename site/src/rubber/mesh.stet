@@ -23,6 +23,11 @@ pub fn Triangle.renumbered(self, number_of: fn(Int) -> Int) -> Triangle {
   Triangle { a: number_of(@a), b: number_of(@b), c: number_of(@c) }
 }
 
+// Whether this is another triangle, once `count` nodes have been put in front of that one's.
+pub spec fn Triangle.is_after(self, other: Triangle, count: Int) -> Bool {
+  @a == count + other.a and @b == count + other.b and @c == count + other.c
+}
+
 pub fn Edge.reversed(self) -> Edge { Edge { from: @to, to: @from } }
 
 pub fn Edge.segment(self, nodes: [Point]) -> Segment {
