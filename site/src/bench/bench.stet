@@ -60,6 +60,7 @@ pub fn Bench.set_rig(edit self, rig: Rig) {
 
   @rig = rig
   @body = Body(@body.mesh, @body.grain)
+  @contacts.forget()
   @walls = jaws(@word_bounds, @slack, 0)
   @hands = Hands()
   @seats = seats(@body, rig.play)
@@ -163,11 +164,11 @@ pub fn Bench.tick(edit self) {
   hands = @hands.places(@body)
   for edit seat in @seats { seat.yield_to(@body, hands) }
   can_slip = hands.is_empty() and @is_left_to_rest()
-  @contacts.search(@body)
+  if can_slip { @contacts.forget() } else { @contacts.search(@body) }
   for _ in 0..steps_per_search {
     @walls += wall_step
     keep_inside(edit @body, @walls)
-    if not can_slip { @contacts.push_apart(edit @body) }
+    @contacts.push_apart(edit @body)
     squeeze = if @rig == :vise { Squeeze.between(@walls, @word_bounds) } else { Squeeze {} }
     for edit seat in @seats { seat.act(edit @body, squeeze) }
     for carriage in @carriages { carriage.act(edit @body, squeeze) }

@@ -17,35 +17,85 @@ const thickest_hairline = 4.0
 // A node still presses on an edge when it's this far past the end, so that none slips between two.
 const overhang = 0.15
 
-// A node of the rim, and the edge that it's about to touch.
-data Pair { node: Int, edge: Edge }
+// A node of the rim, and the edge that it's about to touch. One that has sunk in at a nook of the
+// rim is beside neither of its edges, and is pushed toward the nook itself.
+data Pair { node: Int, edge: Edge, is_in_nook: Bool = false }
 
-pub type Contacts { piece_of: List<Int>, grid: Grid, pairs: List<Pair> = [] }
+// How a node lies on the rim. `cast_heading` is the way that the rim ran there as it was cast.
+data Link { piece: Int = 0, before: Int = 0, after: Int = 0, cast_heading: Point = Point {} }
+
+pub type Contacts { links: List<Link>, grid: Grid, pairs: List<Pair> = [] }
 
 pub fn Contacts.new(body: Body) -> Contacts {
-  var piece_of = List.filled(body.positions.size, 0)
+  var links = headings_of(body, body.mesh.nodes).map(way => Link { cast_heading: way.unit() })
   for piece, nodes in body.mesh.pieces() {
-    for node in nodes { piece_of[node] = piece }
+    for node in nodes { links[node].piece = piece }
   }
 
-  Contacts { piece_of, grid: Grid(4.0 * body.grain) }
+  for edge in body.rim {
+    links[edge.to].before = edge.from
+    links[edge.from].after = edge.to
+  }
+
+  Contacts { links, grid: Grid(4.0 * body.grain) }
 }
 
-pub fn Contacts.search(edit self, body: Body) {
-  var headings = List.filled(body.positions.size, Point {})
-  @grid.clear()
+// The way that the rim runs at each node.
+fn headings_of(body: Body, places: [Point]) -> List<Point> {
+  var headings = List.filled(places.size, Point {})
   for edge in body.rim {
-    segment = edge.segment(body.positions)
-    @grid.add(segment.at(0.5))
-    headings[edge.from] += segment.to - segment.from
-    headings[edge.to] += segment.to - segment.from
+    way = places[edge.to] - places[edge.from]
+    headings[edge.from] += way
+    headings[edge.to] += way
   }
 
-  @pairs.clear()
+  headings
+}
+
+// Nothing touches until the next search, which starts afresh.
+pub fn Contacts.forget(edit self) { @pairs.clear() }
+
+pub fn Contacts.search(edit self, body: Body) {
+  headings = headings_of(body, body.positions)
+  @grid.clear()
+  for edge in body.rim { @grid.add(edge.segment(body.positions).at(0.5)) }
+
+  @pairs = @pairs.filter_map(pair => @still_sunk(body, pair))
+  var is_sunk = List.filled(body.positions.size, false)
+  for pair in @pairs { is_sunk[pair.node] = true }
   for own in body.rim {
     node = own.from
+    if is_sunk[node] { continue }
     edge = @nearest_edge(body, node, headings[node]) else continue
-    if faces(body, edge, headings[node]) { @pairs.push(Pair { node, edge }) }
+    is_outside = edge.segment(body.positions).side_of(body.positions[node]) <= 0.0
+    if is_outside or faces(body, edge, headings[node]) { @pairs.push(Pair { node, edge }) }
+  }
+}
+
+// A node that has sunk in stays with the stretch of rim that it went in by, until it's out again.
+// The nearest edge wouldn't do, since halfway through a hairline that's the one on the far side.
+fn Contacts.still_sunk(self, body: Body, pair: Pair) -> Pair? {
+  (node, edge) = (pair.node, pair.edge)
+  (point, segment) = (body.positions[node], edge.segment(body.positions))
+  if segment.side_of(point) <= 0.0 { return none }
+  share = segment.share_at(point)
+  if 0.0 <= share <= 1.0 { return Pair { node, edge } }
+
+  // It has slid past one end, and `onward` leads away from there.
+  is_back = share < 0.0
+  next = if is_back {
+    Edge { from: @links[edge.from].before, to: edge.from }
+  } else {
+    Edge { from: edge.to, to: @links[edge.to].after }
+  }
+
+  onward = (if is_back { next.reversed() } else { next }).segment(body.positions)
+  if onward.share_at(point) < 0.0 {
+    if segment.side_of(onward.to) < 0.0 { Pair { node, edge, is_in_nook: true } } else { none }
+  } else if next.segment(body.positions).side_of(point) > 0.0 {
+    Pair { node, edge: next }
+  } else {
+    none
   }
 }
 
@@ -55,8 +105,8 @@ fn Contacts.nearest_edge(self, body: Body, node: Int, heading: Point) -> Edge? {
   var nearest: Edge? = none, least = reach * body.grain
   @grid.visit_near(point, (reach + half_of_longest_edge) * body.grain, number => {
     edge = body.rim[number]
-    is_own = @piece_of[edge.from] == @piece_of[node]
-    if is_own and (not faces(body, edge, heading) or is_across_stroke(body, node, edge)) { return }
+    is_own = @links[edge.from].piece == @links[node].piece
+    if is_own and (not faces(body, edge, heading) or @is_across_stroke(body, node, edge)) { return }
     distance = edge.segment(body.positions).distance_to(point)
     if distance < least {
       nearest = edge
@@ -72,10 +122,18 @@ fn faces(body: Body, edge: Edge, heading: Point) -> Bool {
   heading.dot(body.positions[edge.to] - body.positions[edge.from]) < 0.0
 }
 
-// One side of a thin stroke lies just behind the other, but hasn't sunk into it.
-fn is_across_stroke(body: Body, node: Int, edge: Edge) -> Bool {
+// Two stretches of rim are on the same side of a stroke if the cosine between them is more than
+// this.
+const same_side_cosine = 0.5
+
+// One side of a thin stroke lies just behind the other, but hasn't sunk into it. One side that's
+// been creased does meet itself.
+fn Contacts.is_across_stroke(self, body: Body, node: Int, edge: Edge) -> Bool {
+  if node == edge.from or node == edge.to { return true }
   (point, segment) = (body.mesh.nodes[node], edge.segment(body.mesh.nodes))
-  segment.side_of(point) >= 0.0 and segment.distance_to(point) < thickest_hairline * body.grain
+  segment.side_of(point) >= 0.0
+    and segment.distance_to(point) < thickest_hairline * body.grain
+    and @links[node].cast_heading.dot(segment.direction()) <= same_side_cosine
 }
 
 // Pushes each node out of any edge that it has sunk behind, and pushes the edge back just as hard.
@@ -83,7 +141,8 @@ pub fn Contacts.push_apart(self, edit body: Body) {
   for pair in @pairs {
     (point, segment) = (body.foreseen[pair.node], pair.edge.segment(body.foreseen))
     if segment.side_of(point) <= 0.0 { continue }
-    share = segment.share_at(point)
+    var share = segment.share_at(point)
+    if pair.is_in_nook { share = share.clamp(0.0, 1.0) }
     if not (-overhang <= share <= 1.0 + overhang) { continue }
     push = (segment.at(share) - point) * contact_stiffness
     body.forces[pair.node] += push

@@ -1,0 +1,158 @@
+// Handles words roughly, by the commands that the page sends.
+import random { Rng }
+import ./bench/tangles { Hole, holes_of }
+
+const canvas_aspect = 2.0
+
+fn engine_of(text: Str, face: Typeface, rig: Rig) -> Engine {
+  var engine = start()
+  engine.obey(:cast(Word.read(text), face, rig))
+  engine
+}
+
+fn Engine.run(edit self, load: Percent, tenths: Int) {
+  for _ in 0..tenths { _ = @advance(load, canvas_aspect, 0.1) }
+}
+
+// Where a point of the table is on the canvas.
+fn Engine.place_of(self, point: Point) -> Point {
+  sight = @bench.in_sight()
+  Point((point.x - sight.left) / sight.width(), (point.y - sight.top) / sight.height())
+}
+
+fn Engine.fingertips(self) -> List<Point> {
+  @bench.fittings().filter_map(fitting => if fitting is :fingertip(place) { place } else { none })
+}
+
+// Small pieces and serifs are the likeliest to be forced through a wall.
+const holed: List<Char> = "ABDOPQRabdegopq04689&@%ØæΘфå".chars.list()
+const pointed: List<Char> = "ijlf.,'".chars.list()
+
+// Up to three characters. Spaces at the end take no room, but give it a longer word's triangles.
+fn holed_text(edit rng: Rng) -> Text {
+  var characters: List<Char> = [holed[rng.below(holed.size)]], text = ""
+  for _ in 0..rng.below(3) {
+    choices = if rng.chance(0.5) { holed } else { pointed }
+    characters.insert(rng.below(characters.size + 1), choices[rng.below(choices.size)])
+  }
+
+  for character in characters { text.push_char(character) }
+  text + " ".repeat([0, 4, 9, 9][rng.below(4)])
+}
+
+const pointers = 4
+
+// One thing that a player might do, with any of several fingers. A drag goes across the word or
+// anywhere at all, and a poke starts at the canvas's edge, so never in a hole.
+fn Engine.gesture(self, edit rng: Rng) -> List<Command> {
+  points = @bench.body.positions
+  pointer = rng.below(pointers)
+  spot = @place_of(points[rng.below(points.size)])
+  across = spot + (@place_of(points[rng.below(points.size)]) - spot) * 3.0
+  goal = if rng.chance(0.5) { across } else { Point(rng.float(), rng.float()) * 1.4 - 0.2 }
+  edge = if rng.chance(0.5) { Point(rng.float(), -0.1) } else { Point(-0.1, rng.float()) }
+  match rng.below(10) {
+    0..=2 => [:press(pointer, :pinch, spot), :move(pointer, goal)]
+    3 | 4 => [:press(pointer, :clamp, spot), :move(pointer, goal), :lift(pointer)]
+    5 => [:press(pointer, :pinch, edge), :move(pointer, spot + (spot - edge))]
+    6 => [:move(pointer, goal)]
+    7 => [:lift(pointer)]
+    8 => [:cancel(pointer)]
+    else => [:flick]
+  }
+}
+
+// Two spots are dragged through each other, while up to two more fingers keep their hold.
+fn Engine.ram(self, edit rng: Rng) -> List<Command> {
+  points = @bench.body.positions
+  (one, other) = (points[rng.below(points.size)], points[rng.below(points.size)])
+  var commands = List<Command>()
+  for (pointer, from, to) in [(0, one, other), (1, other, one)] {
+    goal = @place_of(from + (to - from) * 3.0)
+    commands.push(:press(pointer + 2 * rng.below(2), :pinch, @place_of(from)))
+    commands.extend([:move(pointer, goal), :move(pointer + 2, goal)])
+  }
+
+  commands
+}
+
+// Lets time pass, and returns what first goes wrong with a hole.
+fn Engine.watch(edit self, holes: [Hole], load: Percent, tenths: Int) -> List<Text> {
+  for _ in 0..tenths {
+    @run(load, 1)
+    faults = holes.flat_map(hole => hole.faults(@bench.body, @fingertips()))
+    if not faults.is_empty() { return faults }
+  }
+
+  []
+}
+
+// Returns the word, and what went wrong.
+fn manhandled(seed: u32) -> (Text, List<Text>) {
+  var rng = random.new(seed), load: Percent = 0
+  text = holed_text(edit rng)
+  var engine = engine_of(text, Typeface.all[rng.below(3)], Rig.all[rng.below(3)])
+  holes = holes_of(engine.bench.body)
+  for _ in 0..10 {
+    if rng.chance(0.2) { load = rng.below(101) }
+    for command in engine.gesture(edit rng) { engine.obey(command) }
+    faults = engine.watch(holes, load, 1 + rng.below(3))
+    if not faults.is_empty() { return (text, faults) }
+  }
+
+  (text, [])
+}
+
+// Each has a hairline wall and a serif. At a long word's triangles, those are only two across.
+const thin_walled: List<Text> = [
+  "pD", "Θ", "oT", "To", "lo", "dl", "ΘΘ", "Eo", "aL", "eF", "Dp", "ob",
+]
+
+fn rammed(seed: u32) -> (Text, List<Text>) {
+  var rng = random.new(seed)
+  text = thin_walled[rng.below(thin_walled.size)] + " ".repeat(8)
+  var engine = engine_of(text, [Typeface.serif, :italic][rng.below(2)], Rig.all[rng.below(3)])
+  holes = holes_of(engine.bench.body)
+  for _ in 0..12 {
+    for command in engine.ram(edit rng) { engine.obey(command) }
+    faults = engine.watch(holes, 0, 2)
+    if not faults.is_empty() { return (text, faults) }
+  }
+
+  (text, [])
+}
+
+test "however a word is handled, no hole is folded over or entered through its wall" (seed: u32) {
+  set_time_limit(120s)
+  (text, faults) = manhandled(seed)
+  expect (text, faults) == (text, [])
+}
+
+test "no serif can be rammed through a hairline" (seed: u32) {
+  set_time_limit(120s)
+  (text, faults) = rammed(seed)
+  expect (text, faults) == (text, [])
+}
+
+// The first four made a crease pass through itself, and the rest forced a serif through a wall.
+test "the handling that once spoiled a hole" {
+  set_time_limit(120s)
+  expect manhandled(each(791, 942, 1007, 1025, 3109, 3844)).1 == []
+}
+
+test "the ramming that once spoiled a hole" {
+  set_time_limit(120s)
+  expect rammed(each(67, 71, 206, 239, 526, 936, 1904)).1 == []
+}
+
+test "a change of rig forgets whatever was touching" {
+  var rng = random.new(each(0..4)), engine = engine_of("eLo     ", :serif, :threads)
+  for _ in 0..6 {
+    for command in engine.ram(edit rng) { engine.obey(command) }
+    engine.run(0, 2)
+  }
+
+  engine.obey(:set_rig(:pins))
+  engine.run(0, 1)
+  expect engine.bench.body.stresses().all(stress => stress.orders() < 1e-6)
+}
