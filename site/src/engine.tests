@@ -142,7 +142,7 @@ test "the handling that once spoiled a hole" {
 
 test "the ramming that once spoiled a hole" {
   set_time_limit(120s)
-  expect rammed(each(67, 71, 206, 239, 526, 936, 1904)).1 == []
+  expect rammed(each(67, 71, 206, 239, 526, 936, 1403, 1904)).1 == []
 }
 
 test "a change of rig forgets whatever was touching" {

@@ -7,6 +7,11 @@ import ./mesh { Triangle }
 // A sheet of rubber thickens as it's squeezed, which gives it this resistance to a change of area.
 const bulk_modulus = 3.0
 
+// Linear rubber could be squashed flat, and a hard crease would turn inside out. So a triangle
+// that's left with less than this share of its area pushes back harder.
+const crushed_area = 0.5
+const crushing_modulus = 2.0
+
 // The stress-optic constant: the delay, in orders, for each unit of stress.
 pub const orders_per_stress = 60.0
 
@@ -32,6 +37,9 @@ pub fn Element.new(triangle: Triangle, nodes: [Point]) -> Element {
 // of 1.
 data Deformation { turn: Point, size: F64, skew: Point }
 
+// As a share of the area that it was cast with.
+fn Deformation.area(self) -> F64 { @size * @size - @skew.length_squared() }
+
 inline fn Element.deformation(self, nodes: [Point]) -> Deformation {
   to_b = nodes[@triangle.b] - nodes[@triangle.a]
   to_c = nodes[@triangle.c] - nodes[@triangle.a]
@@ -46,9 +54,15 @@ inline fn Element.deformation(self, nodes: [Point]) -> Deformation {
 
 pub fn Element.push_back(self, nodes: [Point], edit forces: [Point]) {
   shape = @deformation(nodes)
-  swelling = shape.turn * (bulk_modulus * (shape.size - 1.0))
-  across = (swelling + shape.skew) * (2.0 * @area)
-  down = (swelling - shape.skew).turned() * (2.0 * @area)
+  var swelling = shape.turn * (bulk_modulus * (shape.size - 1.0)), shearing = shape.skew
+  crushing = crushed_area - shape.area()
+  if crushing > 0.0 {
+    swelling -= shape.turn * (crushing_modulus * crushing * shape.size)
+    shearing += shape.skew * (crushing_modulus * crushing)
+  }
+
+  across = (swelling + shearing) * (2.0 * @area)
+  down = (swelling - shearing).turned() * (2.0 * @area)
   on_b = across * @slope_b.x + down * @slope_b.y
   on_c = across * @slope_c.x + down * @slope_c.y
   forces[@triangle.a] += on_b + on_c
