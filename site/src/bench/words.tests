@@ -2,7 +2,9 @@
 import random
 import ../lettering/alphabet
 import ../lettering/typeface { Typeface }
+import ../lettering/word { longest_word }
 import ./rig { Percent, Rig }
+import ./tangles { deepest_overlap }
 import ./watching { Watch, gap_between }
 
 test "an everyday word stands in the vise, with every letter colored" {
@@ -30,6 +32,11 @@ test "a full squeeze never joins an i to its dot" {
 test "a space stays open between the stiffest letters" {
   var watch = Watch("III III")
   expect watch.hold(100, 1s) == []
+}
+
+test "a space stays open after a letter that overhangs it" {
+  var watch = Watch("ëT vwŢцĞjĴ")
+  expect watch.hold(each(55, 100), 1s) == []
 }
 
 test "taking a full load off gives the word back" {
@@ -101,5 +108,40 @@ test "any word reads as typed under any loads in any rig, and is dark and home o
   }
 
   expect (text, watch.hold(100, 500ms)) == (text, [])
+  expect (text, watch.hold(0, 10s), watch.is_dark_and_home()) == (text, [], true)
+}
+
+// A lean pushes each letter further along a word, and these have serifs that reach over the next.
+const snagging: List<Char> = "WVYAvwyvwyjfrp".chars.list()
+
+// From six characters to the most that there's room for.
+fn long_text(seed: u32) -> Text {
+  var rng = random.new(seed), text = ""
+  for _ in 0..6 + rng.below(longest_word - 5) {
+    choices = match rng.below(4) {
+      0 => awkward
+      1 => alphabet.characters
+      else => snagging
+    }
+
+    text.push_char(choices[rng.below(choices.size)])
+  }
+
+  text
+}
+
+test "any long word reads as typed under a firm load in any rig, and is dark and home once it's off" (
+  seed: u32,
+  face: Typeface,
+  rig: Rig,
+  first: Percent,
+  firm: Firm,
+) {
+  set_time_limit(120s)
+  text = long_text(seed)
+  var watch = Watch(text, face, rig)
+  expect (text, watch.hold(first, 200ms), watch.hold(firm, 1s)) == (text, [], [])
+  expect (text, deepest_overlap(watch.bench.body) < 0.5) == (text, true)
+  if rig == :vise { expect (text, watch.duller_than(0.05)) == (text, []) }
   expect (text, watch.hold(0, 10s), watch.is_dark_and_home()) == (text, [], true)
 }

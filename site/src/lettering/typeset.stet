@@ -106,7 +106,7 @@ fn Line.add(edit self, points: [Point]) -> Point {
 
   var shift = Point {}
   if not @points.is_empty() {
-    shift.x = @tightest_shift(points) + @space
+    shift.x = @tightest_shift(points)
     if @space == 0.0 { @slack += letter_gap }
   }
 
@@ -117,12 +117,14 @@ fn Line.add(edit self, points: [Point]) -> Point {
   shift
 }
 
+// A space is kept clear in every direction, or a v that's tucked under a T would use up half of it.
 fn Line.tightest_shift(self, points: [Point]) -> F64 {
   bounds = Rect.around(points)
-  var shift = @last.right - bounds.left - deepest_tuck * min(bounds.width(), @last.width())
+  gap = letter_gap + @space
+  var shift = @last.right - bounds.left - deepest_tuck * min(bounds.width(), @last.width()) + @space
   for placed in @points {
     for point in points {
-      room = letter_gap * letter_gap - (placed.y - point.y).powi(2)
+      room = gap * gap - (placed.y - point.y).powi(2)
       if room > 0.0 { shift = max(shift, placed.x - point.x + room.sqrt()) }
     }
   }

@@ -59,6 +59,16 @@ test "letters stand in the order typed, a small gap apart, or a space" {
   expect (taller.left - dash.right).is_near(0.28, 0.005)
 }
 
+test "a space is as wide after an overhang as anywhere else" {
+  mesh = mesh_of(each("T v", "Y c", "7 j", "L V", "I I"), each(Typeface.all))
+  pieces = mesh.pieces()
+  for node in pieces[0] {
+    for other in pieces[1..].flat_map(piece => piece) {
+      expect mesh.nodes[node].distance_to(mesh.nodes[other]) > 0.275
+    }
+  }
+}
+
 type Picks = List<u16> where it.size <= 4
 
 test "no letter is cast inside another" (picks: Picks, face: Typeface) {
