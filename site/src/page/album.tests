@@ -1,5 +1,7 @@
-import test_tabs { becomes_true, css, wait }
-import ./looking { canvas, open_unloaded, point_at }
+import test_tabs { BrowserTab, becomes_true, css, open_tab, wait }
+import ../light/polariscope { Color }
+import ./looking { canvas, color_at, open_unloaded, point_at, saved_picture }
+import ./png { Image }
 
 with test_tabs
 
@@ -27,4 +29,48 @@ test "F freezes in the middle of a pinch, but not while it's being typed" {
   tab.press("f")
   expect becomes_true(5s, () => tab.count(css(".album button")) == 1)
   expect tab.value("Your word") == "f"
+}
+
+fn size_of_canvas(tab: BrowserTab) -> (Int, Int) {
+  box = tab.bounding_box(canvas())
+  (box.width.round().to_int_clamped(), box.height.round().to_int_clamped())
+}
+
+// Pixels from all over the canvas, as (x, y, color).
+fn samples_of(tab: BrowserTab) -> List<(Int, Int, Color)> {
+  (width, height) = size_of_canvas(tab)
+  List.filled_by(40 * 20, i => {
+    (x, y) = (1 + i % 40 * (width - 2) / 39, i / 40 * (height - 1) / 19)
+    seen = color_at(tab, (F64(x) + 0.5) / F64(width), (F64(y) + 0.5) / F64(height))
+    (x, y, Color { red: u8(seen.r), green: u8(seen.g), blue: u8(seen.b) })
+  })
+}
+
+fn misses(image: Image, samples: [(Int, Int, Color)]) -> Int {
+  samples.count(((x, y, color)) => image.at(x, y) != color)
+}
+
+// No time passes here, so the rubber stays as it was when it was frozen.
+fn freeze_and_sample(tab: BrowserTab) -> List<(Int, Int, Color)> {
+  tab.click("Freeze")
+  samples_of(tab)
+}
+
+test "each frozen picture has the pixels that the canvas had, whatever happens afterward" {
+  set_time_limit(120s)
+  tab = open_tab("/")
+  tab.resize(1000, 700)
+  wait(500ms)
+  first = freeze_and_sample(tab)
+  tab.type("Your word", "Bow")
+  tab.click("Parallel")
+  wait(500ms)
+  second = freeze_and_sample(tab)
+  tab.type("Your word", "x")
+  wait(200ms)
+
+  (prism, bow) = (saved_picture(tab, "Picture 1: PRISM"), saved_picture(tab, "Picture 2: Bow"))
+  expect misses(prism, first) == 0 and misses(bow, second) == 0
+  expect [first, second].all(samples => samples.count(((_, _, color)) => not color.is_gray()) > 40)
+  expect (bow.width, bow.height) == size_of_canvas(tab)
 }

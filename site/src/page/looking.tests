@@ -1,5 +1,6 @@
 // Helps a page test to read the canvas. Places are given as shares of its width and height.
 import test_tabs { BrowserTab, TestColor, css, open_tab, wait }
+import ./png { Image, read_png }
 
 pub fn canvas() -> Text { css("canvas") }
 
@@ -36,4 +37,11 @@ pub fn open_unloaded(word: Str) -> BrowserTab {
 pub fn point_at(tab: BrowserTab, across: F64, down: F64) {
   box = tab.bounding_box(canvas())
   tab.point_at(canvas(), box.width * across, box.height * down)
+}
+
+pub fn saved_picture(tab: BrowserTab, thumbnail: Str) -> Image {
+  tab.press_in(thumbnail, "enter")
+  tab.press_in("Save as PNG", "enter")
+  tab.press_in("Close", "enter")
+  read_png(tab.downloads().last()?.body else panic("nothing was saved"))
 }
