@@ -1,5 +1,5 @@
 // Helps a page test to read the canvas. Places are given as shares of its width and height.
-import test_tabs { BrowserTab, TestColor, css, open_tab, wait }
+import test_tabs { BrowserTab, TestColor, becomes_true, css, open_tab, wait }
 import ./png { Image, read_png }
 
 pub fn canvas() -> Text { css("canvas") }
@@ -37,6 +37,15 @@ pub fn open_unloaded(word: Str) -> BrowserTab {
 pub fn point_at(tab: BrowserTab, across: F64, down: F64) {
   box = tab.bounding_box(canvas())
   tab.point_at(canvas(), box.width * across, box.height * down)
+}
+
+// Every pixel of the canvas. Asking for them one at a time would take too long, so this freezes a
+// picture, even in the middle of a pinch. album.tests shows that the two are the same.
+pub fn photograph(tab: BrowserTab) -> Image {
+  count = tab.count(css(".album button"))
+  tab.press_in(canvas(), "f")
+  expect becomes_true(5s, () => tab.count(css(".album button")) > count)
+  saved_picture(tab, css(".album button:first-child"))
 }
 
 pub fn saved_picture(tab: BrowserTab, thumbnail: Str) -> Image {
