@@ -156,3 +156,41 @@ test "a change of rig forgets whatever was touching" {
   engine.run(0, 1)
   expect engine.bench.body.stresses().all(stress => stress.orders() < 1e-6)
 }
+
+// A tap on the rubber, or a line through it.
+fn Engine.snip(self, edit rng: Rng) -> List<Command> {
+  points = @bench.body.positions
+  spot = @place_of(points[rng.below(points.size)])
+  way = if rng.chance(0.3) { Point {} } else { (Point(rng.float(), rng.float()) - 0.5) * 0.5 }
+  [:press(pointers, :snip, spot - way), :move(pointers, spot + way), :lift(pointers)]
+}
+
+// Returns whether the rubber stayed near the screen, and was dark once it was laid out again.
+fn is_sound_after_cutting(seed: u32) -> Bool {
+  var rng = random.new(seed)
+  var engine = engine_of(holed_text(edit rng), Typeface.all[rng.below(3)], Rig.all[rng.below(3)])
+  load = rng.below(101)
+  for _ in 0..8 {
+    if engine.bench.body.positions.is_empty() { break }
+    commands = if rng.chance(0.5) { engine.snip(edit rng) } else { engine.gesture(edit rng) }
+    for command in commands { engine.obey(command) }
+    engine.run(load, 1)
+    near = engine.bench.in_sight().grown(0.1, 0.1)
+    if not engine.bench.body.positions.all(point => near.nearest_to(point) == point) {
+      return false
+    }
+  }
+
+  engine.obey(:set_rig(Rig.all[rng.below(3)]))
+  engine.run(0, 2)
+  engine.bench.body.stresses().all(stress => stress.orders() < 0.0005)
+}
+
+test "a word that's cut while it's bent stays on the table, and is dark when it's laid out" (
+  seed: u32,
+) {
+  set_time_limit(120s)
+  expect is_sound_after_cutting(seed)
+}
+
+test "the cutting that once left a sliver to shake by itself" { expect is_sound_after_cutting(685) }

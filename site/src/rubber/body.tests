@@ -1,5 +1,6 @@
 import math { pi }
 import ./element { orders_per_stress }
+import ./mesh { Triangle }
 import ./samples { bar, body_of, disc, node_at, orders_at, peak_orders, stretch }
 
 test "rubber that's only moved and turned has no stress" (degrees: u8, across: i8) {
@@ -49,4 +50,16 @@ test "the middle of a pinched disc has the stress 8P / πD" {
 
   expected = orders_per_stress * 8.0 * 0.002 / (pi * 0.5)
   expect orders_at(body, 0.0, 0.0).is_near(expected, 0.02 * expected)
+}
+
+test "a sliver that a snip has left comes to rest, however thin it is" {
+  nodes: List<Point> = [
+    Point {},
+    Point(0.01, -each(0.01, 0.003, 0.0003, 0.00003)),
+    Point(0.02, 0.0),
+  ]
+  var body = Body(Mesh { nodes, triangles: [Triangle { a: 0, b: 1, c: 2 }] }, 0.02)
+  body.forces[1] += Point(0.0, 1e-9)
+  for _ in 0..2000 { body.step(Point {}) }
+  expect peak_orders(body) < 1e-6
 }

@@ -76,13 +76,15 @@ pub fn Element.stress(self, nodes: [Point]) -> Stress {
   Stress { normal: difference.x, shear: difference.y }
 }
 
-// About the most force that a small move can bring on each corner, for each em that it moves.
+// A triangle is a sliver if it's more than this many times as long as it's wide.
+const sliver_ratio = 5.0
+
+// About the most force that a small move can bring on each corner, for each em that it moves. When
+// a sliver's corners shake, that shears it as much as it swells it, which is stiffer.
 pub fn Element.stiffnesses(self) -> [F64; 3] {
-  scale = 3.0 * bulk_modulus * @area
   slope_a = -@slope_b - @slope_c
-  [
-    scale * slope_a.length_squared(),
-    scale * @slope_b.length_squared(),
-    scale * @slope_c.length_squared(),
-  ]
+  (a, b, c) = (slope_a.length_squared(), @slope_b.length_squared(), @slope_c.length_squared())
+  is_sliver = 2.0 * @area * max(a, max(b, c)) > sliver_ratio
+  scale = 3.0 * (if is_sliver { bulk_modulus + 1.0 } else { bulk_modulus }) * @area
+  [scale * a, scale * b, scale * c]
 }
