@@ -1,3 +1,4 @@
+import ../lettering/alphabet
 import ../plane/ring { winding }
 import ../rubber/element { orders_per_stress }
 import ../rubber/samples { orders_at, peak_orders }
@@ -29,6 +30,17 @@ test "no rig stresses a word until there's a load" {
   var bench = bench_of("Ti.é", each(Rig.all), 0, each(Typeface.all))
   run(edit bench, 200ms)
   expect peak_orders(bench.body) < 1e-6
+}
+
+// A word's length sets the size of its triangles.
+test "no character presses on itself or its neighbor as it's cast" {
+  set_time_limit(120s)
+  (face, length) = (each(Typeface.all), each(4, 7, 12))
+  for characters in alphabet.characters.chunks(length) {
+    var bench = Bench(Word { characters: characters.list() }, face, :pins)
+    run(edit bench, 10ms)
+    expect (characters, peak_orders(bench.body) < 1e-6) == (characters, true)
+  }
 }
 
 test "a full load lights every letter, and taking it off leaves them dark" {
