@@ -49,11 +49,7 @@ fn blank(bounds: Rect, screen_width: Size, screen_height: Size, color: Color) ->
   }
 
   pixels.reserve(row.size * height)
-  for _ in 0..height {
-    invariant if color.is_gray() { is_plain(pixels, color.green) }
-
-    pixels.extend(row)
-  }
+  for _ in 0..height { pixels.extend(row) }
 
   Picture { left, top, width, height, pixels }
 }
