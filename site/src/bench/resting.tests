@@ -1,9 +1,11 @@
 // What becomes of each piece once nothing is loading it, whatever was done to it before.
+import random
 import ../lettering/typeface { Typeface }
 import ../lettering/word { Word }
 import ../light/filters { Filters }
 import ../light/polariscope { Polariscope, black }
 import ../plane/point { Point }
+import ../plane/rect { Rect }
 import ../rubber/body { Body }
 import ./bench { Bench, ticks_per_second }
 import ./rig { Percent, Rig }
@@ -97,4 +99,52 @@ test "no part of a snipped letter stays crumpled, or stuck to the next" {
   var bench = snipped_word(rig, face, text, from, to)
   hold(edit bench, 0, 10s)
   expect unrest(bench.body) == []
+}
+
+test "serifs that a lean has snagged come free, though another letter has been snipped" {
+  set_time_limit(120s)
+  var bench = Bench(Word.read("Wyvern"), :italic, :pins)
+  foot = Rect.around(bench.body.positions).at(Point(0.97, 0.7))
+  snip(edit bench, foot, foot)
+  hold(edit bench, 100, 1s)
+  hold(edit bench, 0, 10s)
+  expect unrest(bench.body) == []
+}
+
+// Letters with long thin strokes, which can be wound round each other.
+const curly: List<Char> = "@&GSsaeMWEFZzCcgkKЖж35".chars.list()
+
+// One letter, whose parts two fingers have dragged past each other. Spaces take no room, but give
+// it a longer word's triangles.
+fn wrung(seed: u32) -> Bench {
+  var rng = random.new(seed)
+  text = "{curly[rng.below(curly.size)]}" + " ".repeat([4, 9][rng.below(2)])
+  var bench = Bench(Word.read(text), Typeface.all[rng.below(3)], Rig.all[rng.below(3)])
+  for _ in 0..8 {
+    spots = List.filled_by(2, _ => bench.body.positions[rng.below(bench.body.positions.size)])
+    for finger, spot in spots { bench.press(finger, :pinch, spot) }
+    for _ in 0..2 {
+      for finger, spot in spots {
+        bench.move(finger, spots[1 - finger] * 2.0 - spot + Point(rng.float(), rng.float()) - 0.5)
+      }
+
+      bench.wake()
+      hold(edit bench, 0, 200ms)
+    }
+  }
+
+  for finger in 0..2 { bench.lift(finger) }
+  bench.wake()
+  bench
+}
+
+fn unrest_after_wringing(seed: u32) -> List<Text> {
+  var bench = wrung(seed)
+  hold(edit bench, 0, 10s)
+  unrest(bench.body)
+}
+
+test "the wringing that once left a letter hooked on itself" {
+  set_time_limit(120s)
+  expect unrest_after_wringing(each(9, 21, 61, 96, 112, 133)) == []
 }
