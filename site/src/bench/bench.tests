@@ -13,6 +13,12 @@ fn run(edit bench: Bench, time: Duration) {
   for _ in 0..time.ms() * ticks_per_second / 1000 { bench.tick() }
 }
 
+// Has contact worked out afresh, from how the rubber lies now.
+pub fn forget_contacts(edit bench: Bench) {
+  bench.contacts.forget()
+  bench.wake()
+}
+
 fn peak_by_piece(body: Body) -> List<F64> {
   stresses = body.stresses()
   body.mesh.pieces().map(piece => piece.map(node => stresses[node].orders()).max() else 0.0)

@@ -1,5 +1,7 @@
 // What becomes of each piece once nothing is loading it, whatever was done to it before.
-import random
+import math { tau }
+import random { Rng }
+import ../lettering/alphabet
 import ../lettering/typeface { Typeface }
 import ../lettering/word { Word }
 import ../light/filters { Filters }
@@ -7,8 +9,9 @@ import ../light/polariscope { Polariscope, black }
 import ../plane/point { Point }
 import ../plane/rect { Rect }
 import ../rubber/body { Body }
-import ./bench { Bench, ticks_per_second }
+import ./bench { Bench, forget_contacts, ticks_per_second }
 import ./rig { Percent, Rig }
+import ./tangles { deepest_overlap }
 
 // The canvas in a window of 1280 by 800.
 const canvas_size = Point(1280.0, 534.0)
@@ -138,13 +141,111 @@ fn wrung(seed: u32) -> Bench {
   bench
 }
 
-fn unrest_after_wringing(seed: u32) -> List<Text> {
+// Whether a piece lies against another, or against the jaws or the edge of the screen.
+fn is_touched(piece: [Int], bench: Bench) -> Bool {
+  (body, own) = (bench.body, Set.of(piece))
+  var walls = bench.in_sight()
+  for fitting in bench.fittings() {
+    if fitting is :vise(jaws) { walls = jaws }
+  }
+
+  gap = 0.05 * body.grain
+  room = walls.grown(-gap, -gap)
+  piece.any(node => room.nearest_to(body.positions[node]) != body.positions[node])
+    or body.rim.any(edge => {
+      side = edge.segment(body.positions)
+      body.rim.any(other => {
+        side.distance_to(body.positions[other.from]) < gap
+          and own.has(edge.from) != own.has(other.from)
+      })
+    })
+}
+
+// Takes the load off for ten seconds, and returns what's wrong then. A piece is excused if it's
+// wedged, or has only just slid free.
+fn faults_at_rest(edit bench: Bench) -> List<Text> {
+  pieces = bench.body.mesh.pieces()
+  var was_touched = List.filled(pieces.size, false), faults = List<Text>()
+  hold(edit bench, 0, 5s)
+  for _ in 0..5 {
+    for i, piece in pieces {
+      if unrest_of(piece, bench.body) != [] and is_touched(piece, bench) { was_touched[i] = true }
+    }
+
+    hold(edit bench, 0, 1s)
+  }
+
+  for i, piece in pieces {
+    if not was_touched[i] { faults.append(unrest_of(piece, bench.body)) }
+  }
+
+  if deepest_overlap(bench.body) > 0.5 { faults.push("is tangled") }
+  if unrest(bench.body) != [] and is_clinging(bench) { faults.push("is clinging") }
+  faults
+}
+
+// A real wedge is in how the pieces lie, so it doesn't depend on how they came to touch.
+fn is_clinging(bench: Bench) -> Bool {
+  var plain = copy bench, forgetful = copy bench
+  forget_contacts(edit forgetful)
+  hold(edit plain, 0, 6s)
+  hold(edit forgetful, 0, 6s)
+  unrest(plain.body) != [] and unrest(forgetful.body) == []
+}
+
+fn faults_after_wringing(seed: u32) -> List<Text> {
   var bench = wrung(seed)
-  hold(edit bench, 0, 10s)
-  unrest(bench.body)
+  faults_at_rest(edit bench)
+}
+
+test "no letter stays hooked on itself, however it's wrung" (seed: u32) {
+  set_time_limit(120s)
+  expect faults_after_wringing(seed) == []
 }
 
 test "the wringing that once left a letter hooked on itself" {
   set_time_limit(120s)
-  expect unrest_after_wringing(each(9, 21, 61, 96, 112, 133)) == []
+  expect faults_after_wringing(each(9, 21, 61, 96, 112, 133)) == []
+}
+
+// A tap, a line that stops in the rubber, or one that goes right across.
+fn snip_anywhere(edit bench: Bench, edit rng: Rng) {
+  points = bench.body.positions
+  spot = points[rng.below(points.size)] + (Point(rng.float(), rng.float()) - 0.5) * 0.03
+  angle = tau * rng.float()
+  way = Point(angle.cos(), angle.sin())
+  match rng.below(6) {
+    0 => snip(edit bench, spot, spot)
+    1 | 2 => snip(edit bench, spot + way * (0.6 * rng.float()), spot)
+    else => snip(edit bench, spot - way * (1.5 * rng.float()), spot + way * (1.5 * rng.float()))
+  }
+}
+
+// Returns the word, and what went wrong.
+fn faults_after_snipping(seed: u32) -> (Text, List<Text>) {
+  var rng = random.new(seed), text = ""
+  for _ in 0..=rng.below(3) {
+    choices = if rng.chance(0.5) { curly } else { alphabet.characters }
+    text.push_char(choices[rng.below(choices.size)])
+  }
+
+  text += " ".repeat([0, 4, 9][rng.below(3)])
+  var bench = Bench(Word.read(text), Typeface.all[rng.below(3)], Rig.all[rng.below(3)])
+  load: Percent = if rng.chance(0.3) { 100 } else { rng.below(101) }
+  hold(edit bench, load, 500ms)
+  for _ in 0..=rng.below(5) {
+    if bench.body.positions.is_empty() { break }
+    snip_anywhere(edit bench, edit rng)
+    hold(edit bench, load, 100ms * (1 + rng.below(10)))
+  }
+
+  (text, faults_at_rest(edit bench))
+}
+
+test "however a word is snipped, each piece that isn't wedged is dark, still and in shape with no load" (
+  seed: u32,
+) {
+  set_time_limit(120s)
+  (text, faults) = faults_after_snipping(seed)
+  expect (text, faults) == (text, [])
 }
