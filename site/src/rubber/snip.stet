@@ -2,6 +2,7 @@
 import ../plane/point { Point, Segment }
 import ./body { Body }
 import ./mesh { Edge, Mesh, Triangle }
+import ./neck { sever_necks }
 
 // In grains. The slot is a little wider than a triangle, so that hardly any reaches across it.
 const half_width = 0.6
@@ -42,7 +43,9 @@ pub fn snipped(body: Body, blade: Segment) -> Body? {
   triangles.retain(
     triangle => triangle.area(nodes) > least_area and not spans(triangle, positions, blade)
   )
-  swept(Mesh { nodes, triangles }, positions, body.grain)
+  var mesh = Mesh { nodes, triangles }
+  sever_necks(edit mesh, body.rim, body.grain)
+  swept(mesh, positions, body.grain)
 }
 
 fn spans(triangle: Triangle, positions: [Point], blade: Segment) -> Bool {

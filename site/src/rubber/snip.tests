@@ -56,3 +56,22 @@ test "no snips add rubber, stress it, or leave any across the blade" (blades: Bl
     expect body.stresses().all(stress => stress.orders() < 1e-6)
   }
 }
+
+// The plank is 0.3 high, and the slot's end is 0.015 past the blade's.
+fn slit_to_leave(grains: F64, across: F64) -> Body {
+  cut(plank(), Point(across, -0.1), Point(across, 0.285 - grains * grain))
+}
+
+test "a slit that leaves a neck keeps it, and one that would leave a hair goes right through" {
+  across = 0.4 + F64(each(0..10)) * grain / 10.0
+  expect slit_to_leave(0.8, across).mesh.pieces().size == 1
+  expect slit_to_leave(each(-0.1, 0.0, 0.05), across).mesh.pieces().size == 2
+}
+
+test "no snips leave two parts joined by a single node" (blades: Blades) {
+  var body = plank()
+  for (x1, y1, x2, y2) in blades {
+    body = snipped(body, Segment { from: place(x1, y1), to: place(x2, y2) }) else continue
+    expect Set.of(body.rim.map(edge => edge.from)).size == body.rim.size
+  }
+}
