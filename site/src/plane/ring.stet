@@ -23,11 +23,12 @@ pub fn Ring.turn_at(self, index: Int) -> F64 {
 
 // How many times the edges of some rings go clockwise round a point. In a letter it's above zero.
 pub fn winding(edges: [Segment], point: Point) -> Int {
-  var turns = 0
-  for edge in edges {
-    if edge.from.y <= point.y < edge.to.y and edge.side_of(point) > 0.0 { turns += 1 }
-    if edge.to.y <= point.y < edge.from.y and edge.side_of(point) < 0.0 { turns -= 1 }
-  }
+  edges.sum(edge => winding_of(edge, point))
+}
 
-  turns
+// What one edge adds to that count.
+pub fn winding_of(edge: Segment, point: Point) -> Int {
+  if edge.from.y <= point.y < edge.to.y and edge.side_of(point) > 0.0 { return 1 }
+  if edge.to.y <= point.y < edge.from.y and edge.side_of(point) < 0.0 { return -1 }
+  0
 }

@@ -3,8 +3,10 @@
 import ../plane/grid { Grid }
 import ../plane/point { Point }
 import ../plane/rect { Rect }
+import ../plane/ring { winding_of }
 import ./body { Body, contact_stiffness, top_speed }
 import ./mesh { Edge }
+import ./piece { pieces_of }
 
 // Searching is slow, so each search finds all that could touch within this many steps.
 pub const steps_per_search = 8
@@ -21,15 +23,21 @@ const overhang = 0.15
 // rim is beside neither of its edges, and is pushed toward the nook itself.
 data Pair { node: Int, edge: Edge, is_in_nook: Bool = false }
 
+fn Pair.is_behind(self, body: Body) -> Bool {
+  @edge.segment(body.positions).side_of(body.positions[@node]) > 0.0
+}
+
 // How a node lies on the rim. `cast_heading` is the way that the rim ran there as it was cast.
 data Link { piece: Int = 0, before: Int = 0, after: Int = 0, cast_heading: Point = Point {} }
 
-pub type Contacts { links: List<Link>, grid: Grid, pairs: List<Pair> = [] }
+// `rims` has each piece's own edges.
+pub type Contacts { links: List<Link>, rims: List<List<Edge>>, grid: Grid, pairs: List<Pair> = [] }
 
 pub fn Contacts.new(body: Body) -> Contacts {
   var links = headings_of(body, body.mesh.nodes).map(way => Link { cast_heading: way.unit() })
-  for piece, nodes in body.mesh.pieces() {
-    for node in nodes { links[node].piece = piece }
+  pieces = pieces_of(body)
+  for number, piece in pieces {
+    for node in piece.nodes { links[node].piece = number }
   }
 
   for edge in body.rim {
@@ -37,7 +45,7 @@ pub fn Contacts.new(body: Body) -> Contacts {
     links[edge.from].after = edge.to
   }
 
-  Contacts { links, grid: Grid(4.0 * body.grain) }
+  Contacts { links, rims: pieces.map(piece => piece.rim), grid: Grid(4.0 * body.grain) }
 }
 
 // The way that the rim runs at each node.
@@ -61,15 +69,45 @@ pub fn Contacts.search(edit self, body: Body) {
   for edge in body.rim { @grid.add(edge.segment(body.positions).at(0.5)) }
 
   @pairs = @pairs.filter_map(pair => @still_sunk(body, pair))
+  @pairs = @pairs.filter(pair => @is_pressing(body, pair, headings[pair.node]))
   var is_sunk = List.filled(body.positions.size, false)
   for pair in @pairs { is_sunk[pair.node] = true }
   for own in body.rim {
     node = own.from
     if is_sunk[node] { continue }
     edge = @nearest_edge(body, node, headings[node]) else continue
-    is_outside = edge.segment(body.positions).side_of(body.positions[node]) <= 0.0
-    if is_outside or faces(body, edge, headings[node]) { @pairs.push(Pair { node, edge }) }
+    pair = Pair { node, edge }
+    if not pair.is_behind(body) or @is_pressing(body, pair, headings[node]) { @pairs.push(pair) }
   }
+}
+
+// Whether a node that's behind an edge really presses on it. Pushing any other node "out" would
+// pull on the rubber, and could hold it out of shape for good. Two corners that have slid past each
+// other no longer face. The far side of a neck does face the near one, but doesn't overlap it.
+fn Contacts.is_pressing(self, body: Body, pair: Pair, heading: Point) -> Bool {
+  faces(body, pair.edge, heading) and (@is_node_covered(body, pair) or @is_edge_covered(body, pair))
+}
+
+// In ems. It's just enough to step off the rim.
+const hairsbreadth = 1e-9
+
+fn Contacts.is_node_covered(self, body: Body, pair: Pair) -> Bool {
+  (link, point) = (@links[pair.node], body.positions[pair.node])
+  (before, after) = (body.positions[link.before], body.positions[link.after])
+  inward = ((point - before).unit() + (after - point).unit()).unit().turned()
+  @covers(body, @links[pair.edge.from].piece, point - inward * hairsbreadth)
+}
+
+// A serif whose tip has gone right through a hairline still lies over the spot where it went in.
+// That's taken a little way from the edge's ends, where it's plain which side is out.
+fn Contacts.is_edge_covered(self, body: Body, pair: Pair) -> Bool {
+  segment = pair.edge.segment(body.positions)
+  entry = segment.at(segment.share_at(body.positions[pair.node]).clamp(0.01, 0.99))
+  @covers(body, @links[pair.node].piece, entry - segment.direction().turned() * hairsbreadth)
+}
+
+fn Contacts.covers(self, body: Body, piece: Int, point: Point) -> Bool {
+  @rims[piece].sum(edge => winding_of(edge.segment(body.positions), point)) > 0
 }
 
 // A node that has sunk in stays with the stretch of rim that it went in by, until it's out again.

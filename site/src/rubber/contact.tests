@@ -1,6 +1,8 @@
+import ../plane/point { Segment }
 import ../plane/ring { Ring }
 import ./element { orders_per_stress }
 import ./samples { bar, body_of, disc, grain, node_at, orders_at, peak_orders }
+import ./snip { snipped }
 
 // Moves the walls slowly from one place to another, and lets the rubber settle.
 fn press(edit body: Body, from: Rect, to: Rect) {
@@ -43,4 +45,30 @@ test "a flattened ring meets itself, and doesn't pass through" {
   press(edit body, walls, walls.grown(0.0, -0.185))
   (roof, floor) = (node_at(body, 0.0, -0.18), node_at(body, 0.0, 0.18))
   expect (body.positions[floor].y - body.positions[roof].y).abs() < 0.1 * grain
+}
+
+test "one side of a thin neck is never taken to have sunk into the other" {
+  plank = body_of([bar(0.0, 0.0, 0.4, 0.2)])
+  across = 0.2 + F64(each(0..5)) * grain / 5.0
+  blade = Segment { from: Point(across, -0.1), to: Point(across, 0.185 - each(0.5, 0.8) * grain) }
+  var body = snipped(plank, blade) else panic("the blade missed")
+  var contacts = Contacts(body)
+
+  // The slit is pulled wide open, and then let go.
+  (left, right) = (node_at(body, 0.0, 0.0), node_at(body, 0.4, 0.0))
+  for search in 0..5000 {
+    contacts.search(body)
+    for _ in 0..steps_per_search {
+      pull = (body.positions[right] - body.positions[left]).unit() * 0.005
+      if search < 500 {
+        body.forces[left] -= pull
+        body.forces[right] += pull
+      }
+
+      contacts.push_apart(edit body)
+      body.step(Point {})
+    }
+  }
+
+  expect body.mesh.pieces().size == 1 and peak_orders(body) < 0.0005
 }
