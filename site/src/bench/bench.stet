@@ -7,11 +7,13 @@ import ../plane/rect { Rect }
 import ../plane/ring { winding }
 import ../rubber/body { Body, top_speed }
 import ../rubber/contact { Contacts, keep_inside, steps_per_search }
+import ../rubber/piece { Piece }
 import ../rubber/snip { snipped }
 import ./carriage { Carriage, carriages }
 import ./fitting { Fitting }
 import ./hands { Hands, Tool }
 import ./mount { Mount, pins, threads }
+import ./recovery { Recovery, ticks_before_slipping }
 import ./rig { Percent, Rig, Squeeze, jaws }
 import ./seat { Seat, seats }
 
@@ -26,6 +28,7 @@ pub type Bench {
   word_bounds: Rect,
   slack: F64,
   contacts: Contacts,
+  recovery: Recovery,
   rig: Rig = :vise,
   load: Percent = 0,
   aspect: F64 = 2.0,  // The screen's width over its height.
@@ -47,6 +50,7 @@ pub fn Bench.new(word: Word, face: Typeface, rig: Rig) -> Bench {
     word_bounds: Rect.around(body.positions),
     slack: casting.slack,
     contacts: Contacts(body),
+    recovery: Recovery(body),
     body,
   }
 
@@ -70,6 +74,13 @@ pub fn Bench.set_rig(edit self, rig: Rig) {
     :pins => pins(@body)
     :threads => threads(@body, @rail_y())
   }
+
+  @recovery = @recovery.refitted(@body, piece => @has_home(piece))
+}
+
+fn Bench.has_home(self, piece: Piece) -> Bool {
+  @seats.any(seat => seat.piece == piece)
+    or (@rig == :pins and @mounts.any(mount => mount.is_on(@body, piece)))
 }
 
 fn Bench.rail_y(self) -> F64 { @word_bounds.top - rail_height }
@@ -109,7 +120,11 @@ pub fn Bench.move(edit self, pointer: Int, place: Point) { @hands.move(pointer, 
 pub fn Bench.cancel(edit self, pointer: Int) { @hands.cancel(pointer) }
 
 pub fn Bench.lift(edit self, pointer: Int) {
-  if @hands.blade_of(pointer) is some(drawn) { @snip(@blade_for(drawn)) }
+  if @hands.blade_of(pointer) is some(drawn) {
+    @snip(@blade_for(drawn))
+    @recovery = @recovery.refitted(@body, piece => @has_home(piece))
+  }
+
   @hands.lift(pointer)
 }
 
@@ -145,6 +160,7 @@ fn Bench.snip(edit self, blade: Segment) {
 pub fn Bench.flick(edit self) {
   (bounds, speed) = (@word_bounds, top_speed * @body.grain)
   @body.kick(point => Point(speed * ((bounds.bottom - point.y) / bounds.height() - 0.25), 0.0))
+  @recovery.interrupt()
 }
 
 pub fn Bench.fittings(self) -> List<Fitting> {
@@ -163,14 +179,15 @@ pub fn Bench.tick(edit self) {
   gravity = @body.gravity_for(@rig.weight(@load))
   hands = @hands.places(@body)
   for edit seat in @seats { seat.yield_to(@body, hands) }
-  can_slip = hands.is_empty() and @is_left_to_rest()
-  if can_slip { @contacts.forget() } else { @contacts.search(@body) }
+  @contacts.search(@body)
+  if @load > 0 { @recovery.interrupt() } else { @recovery.tick(@body, hands, edit @contacts) }
   for _ in 0..steps_per_search {
     @walls += wall_step
     keep_inside(edit @body, @walls)
     @contacts.push_apart(edit @body)
     squeeze = if @rig == :vise { Squeeze.between(@walls, @word_bounds) } else { Squeeze {} }
     for edit seat in @seats { seat.act(edit @body, squeeze) }
+    @recovery.act(edit @body)
     for carriage in @carriages { carriage.act(edit @body, squeeze) }
     for mount in @mounts { mount.act(edit @body) }
     @hands.act(edit @body)
@@ -179,17 +196,6 @@ pub fn Bench.tick(edit self) {
 
   @idle_ticks += 1
   @still_ticks = if @body.is_still() { @still_ticks + 1 } else { 0 }
-}
-
-// Long enough for the jaws to open, and for a flick to die down.
-const ticks_before_slipping = ticks_per_second * 3 / 2
-
-// A load can snag one serif behind another. So when a word is left to rest with every piece close
-// to its seat, they may slip over each other, and then nothing can keep one from home.
-fn Bench.is_left_to_rest(self) -> Bool {
-  if @load > 0 or @idle_ticks <= ticks_before_slipping { return false }
-  is_all_seated = @seats.sum(seat => seat.piece.nodes.size) == @body.positions.size
-  is_all_seated and @seats.all(seat => seat.is_nearly_home(@body))
 }
 
 // The share of the way to their goal that the walls go in a step, if the rubber can keep ahead.

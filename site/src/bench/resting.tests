@@ -114,6 +114,32 @@ test "serifs that a lean has snagged come free, though another letter has been s
   expect unrest(bench.body) == []
 }
 
+test "a clamp on one letter doesn't keep the others snagged" {
+  set_time_limit(120s)
+  var bench = Bench(Word.read("Wyvern"), :italic, :pins)
+  hold(edit bench, 100, 1s)
+  bench.press(1, :clamp, Rect.around(bench.body.mesh.nodes).at(Point(0.97, 0.7)))
+  bench.lift(1)
+  hold(edit bench, 0, 10s)
+  is_lit = bench.body.mesh.pieces().map(piece => unrest_of(piece, bench.body) != [])
+  expect is_lit == [false, false, false, false, false, true]
+}
+
+test "a slit that a neighbor presses shut doesn't slip through itself" {
+  set_time_limit(120s)
+  var bench = Bench(Word.read("II"), :sans, :pins)
+  word = Rect.around(bench.body.positions)
+  snip(edit bench, word.at(Point(1.1, 0.6)), word.at(Point(0.65, 0.6)))
+  hold(edit bench, 0, 2s)
+  bench.press(1, :clamp, word.at(Point(0.25, 0.1)))
+  bench.move(1, word.at(Point(1.25, 0.1)))
+  bench.lift(1)
+  bench.wake()
+  hold(edit bench, 0, 3s)
+  expect unrest_of(bench.body.mesh.pieces()[1], bench.body).has("is out of shape")
+  expect deepest_overlap(bench.body) < 0.3
+}
+
 // Letters with long thin strokes, which can be wound round each other.
 const curly: List<Char> = "@&GSsaeMWEFZzCcgkKЖж35".chars.list()
 
@@ -248,4 +274,9 @@ test "however a word is snipped, each piece that isn't wedged is dark, still and
   set_time_limit(120s)
   (text, faults) = faults_after_snipping(seed)
   expect (text, faults) == (text, [])
+}
+
+test "the snipping that once left a piece lit, limp, trembling, tangled or clinging" {
+  set_time_limit(120s)
+  expect faults_after_snipping(each(0, 2, 20, 23, 67, 68, 78, 87)).1 == []
 }

@@ -18,9 +18,6 @@ const hand_reach = 0.15
 // A piece that's smaller than this has much less play, or it could spin.
 const capital_size = 0.75
 
-// A piece that has strayed further than this was carried there by hand.
-const farthest_snag = 0.2
-
 // `outline` is where the rim's nodes were cast. `overrun` is how far they're beyond their play, in
 // all.
 pub type Seat {
@@ -41,10 +38,6 @@ pub fn seats(body: Body, play: F64) -> List<Seat> {
 }
 
 pub fn Seat.has_shape_of(self, other: Seat) -> Bool { @outline == other.outline }
-
-pub fn Seat.is_nearly_home(self, body: Body) -> Bool {
-  @piece.nodes.all(node => body.positions[node].distance_to(body.mesh.nodes[node]) < farthest_snag)
-}
 
 pub fn Seat.yield_to(edit self, body: Body, hands: [Point]) {
   is_in_hand = hands.any(hand => {

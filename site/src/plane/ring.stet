@@ -22,9 +22,7 @@ pub fn Ring.turn_at(self, index: Int) -> F64 {
 }
 
 // How many times the edges of some rings go clockwise round a point. In a letter it's above zero.
-pub fn winding(edges: [Segment], point: Point) -> Int {
-  edges.sum(edge => winding_of(edge, point))
-}
+pub fn winding(edges: [Segment], point: Point) -> Int { edges.sum(edge => winding_of(edge, point)) }
 
 // What one edge adds to that count.
 pub fn winding_of(edge: Segment, point: Point) -> Int {

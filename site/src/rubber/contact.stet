@@ -5,6 +5,7 @@ import ../plane/point { Point }
 import ../plane/rect { Rect }
 import ../plane/ring { winding_of }
 import ./body { Body, contact_stiffness, top_speed }
+import ./groups { Groups }
 import ./mesh { Edge }
 import ./piece { pieces_of }
 
@@ -62,6 +63,25 @@ fn headings_of(body: Body, places: [Point]) -> List<Point> {
 
 // Nothing touches until the next search, which starts afresh.
 pub fn Contacts.forget(edit self) { @pairs.clear() }
+
+// The same, but only between some pieces. They're numbered in the order of `pieces_of`.
+pub fn Contacts.forget_between(edit self, are_chosen: fn(Int, Int) -> Bool) {
+  @pairs = @pairs.filter(pair => {
+    not are_chosen(@links[pair.node].piece, @links[pair.edge.from].piece)
+  })
+}
+
+// The pieces, in groups that press on each other.
+pub fn Contacts.clusters(self, body: Body) -> List<List<Int>> {
+  var groups = Groups(@rims.size)
+  for pair in @pairs {
+    if pair.is_behind(body) {
+      groups.join(@links[pair.node].piece, @links[pair.edge.from].piece)
+    }
+  }
+
+  groups.members()
+}
 
 pub fn Contacts.search(edit self, body: Body) {
   headings = headings_of(body, body.positions)

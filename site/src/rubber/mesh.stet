@@ -1,5 +1,6 @@
 // The shape of unloaded rubber, as a sheet of small triangles.
 import ../plane/point { Point, Segment }
+import ./groups { Groups }
 
 // Three nodes, in clockwise order.
 pub data Triangle { a: Int, b: Int, c: Int }
@@ -50,32 +51,12 @@ pub fn Mesh.rim(self) -> List<Edge> {
 
 // The nodes of each separate piece of rubber.
 pub fn Mesh.pieces(self) -> List<List<Int>> {
-  var leaders = List.filled_by(@nodes.size, node => node)
+  var groups = Groups(@nodes.size)
   for triangle in @triangles {
-    leader = find_leader(edit leaders, triangle.a)
-    for node in [triangle.b, triangle.c] {
-      follower = find_leader(edit leaders, node)
-      leaders[follower] = leader
-    }
+    for node in [triangle.b, triangle.c] { groups.join(triangle.a, node) }
   }
 
-  var pieces = Map<Int, List<Int>>()
-  for node in 0..@nodes.size {
-    pieces.get_or_insert(find_leader(edit leaders, node), []).push(node)
-  }
-
-  pieces.values()
-}
-
-// Follows a chain of leaders to its end, and shortens it on the way.
-fn find_leader(edit leaders: [Int], start: Int) -> Int {
-  var node = start
-  while leaders[node] != node {
-    leaders[node] = leaders[leaders[node]]
-    node = leaders[node]
-  }
-
-  node
+  groups.members()
 }
 
 // Adds a copy of another mesh, moved by `shift`.

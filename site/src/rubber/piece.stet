@@ -18,6 +18,13 @@ pub fn pieces_of(body: Body) -> List<Piece> {
 
 pub fn Piece.size(self) -> F64 { max(@bounds.width(), @bounds.height()) }
 
+// The middle of its rim, when the nodes are at these places.
+pub fn Piece.middle(self, places: [Point]) -> Point {
+  var sum = Point {}
+  for edge in @rim { sum += places[edge.from] }
+  sum / F64(@rim.size)
+}
+
 // Whether it's too small to be a letter, as a dot, an accent or a comma is.
 pub fn Piece.is_mark(self) -> Bool { @size() < 0.45 }
 

@@ -1,0 +1,112 @@
+// Gives each piece its shape back, once it has been free of loads and hands for a while. Its own
+// stiffness isn't always enough. It may be snagged on a neighbor or on itself, or a thin neck may
+// be too weak to drag the rest across the table.
+import ../plane/point { Point }
+import ../rubber/body { Body }
+import ../rubber/contact { Contacts }
+import ../rubber/piece { Piece, pieces_of }
+import ./bench { ticks_per_second }
+import ./hand { finger_radius }
+
+// Long enough for the jaws to open, and for a flick to die down.
+pub const ticks_before_slipping = ticks_per_second * 3 / 2
+
+// A piece that has strayed further than this was carried there by hand, or has fallen.
+const farthest_snag = 0.2
+
+// The pull on a node of a cut piece's rim, for each em that it's out of shape.
+const shape_stiffness = 0.0002
+
+// `outline` is where the rim's nodes were cast, measured from their middle. A piece has a home if a
+// seat or a pin draws it back to where it was cast.
+data Form {
+  piece: Piece,
+  outline: List<Point>,
+  has_home: Bool = true,
+  is_cut: Bool = false,
+  free_ticks: Int = 0,
+}
+
+// There's a form for each piece, in the order of `pieces_of`.
+pub type Recovery { forms: List<Form> }
+
+pub fn Recovery.new(body: Body) -> Recovery {
+  forms = pieces_of(body).map(piece => {
+    middle = piece.middle(body.mesh.nodes)
+    Form { outline: piece.rim.map(edge => body.mesh.nodes[edge.from] - middle), piece }
+  })
+
+  Recovery { forms }
+}
+
+// Starts afresh after a snip or a change of rig.
+pub fn Recovery.refitted(self, body: Body, has_home: fn(Piece) -> Bool) -> Recovery {
+  var refitted = Recovery(body)
+  for edit form in refitted.forms {
+    form.has_home = has_home(form.piece)
+    form.is_cut = not @forms.any(before => not before.is_cut and before.outline == form.outline)
+  }
+
+  refitted
+}
+
+pub fn Recovery.interrupt(edit self) {
+  for edit form in @forms { form.free_ticks = 0 }
+}
+
+fn Form.is_free(self) -> Bool { @free_ticks > ticks_before_slipping }
+
+fn Form.is_held(self, body: Body, hands: [Point]) -> Bool {
+  hands.any(
+    hand => @piece.nodes.any(node => body.positions[node].distance_to(hand) < finger_radius)
+  )
+}
+
+fn Form.is_nearly_home(self, body: Body) -> Bool {
+  @has_home and @piece.rim.all(edge => {
+    body.positions[edge.from].distance_to(body.mesh.nodes[edge.from]) < farthest_snag
+  })
+}
+
+// Counts a tick with no load, and lets whatever has snagged slip past.
+pub fn Recovery.tick(edit self, body: Body, hands: [Point], edit contacts: Contacts) {
+  var is_homing = List.filled(@forms.size, false), may_unhook = copy is_homing
+
+  // A hand, a knock or a stray scrap presses on every piece in its cluster.
+  for cluster in contacts.clusters(body) {
+    is_held = cluster.any(piece => @forms[piece].is_held(body, hands))
+    least = cluster.map(piece => @forms[piece].free_ticks).min() else 0
+    is_nearly_home = cluster.all(piece => @forms[piece].is_nearly_home(body))
+    for piece in cluster {
+      edit form = @forms[piece]
+      form.free_ticks = if is_held { 0 } else { least + 1 }
+      is_homing[piece] = form.is_free() and is_nearly_home
+
+      // A neighbor could be pressing a whole letter's hole shut, and slipping would fold that over.
+      may_unhook[piece] = form.is_free() and (form.is_cut or cluster.size == 1)
+    }
+  }
+
+  // No two pieces were cast in one place, so those that are going home will come clear.
+  contacts.forget_between((one, other) => {
+    (is_homing[one] and is_homing[other]) or (one == other and may_unhook[one])
+  })
+}
+
+// Draws each free piece that's been cut toward its cast shape, without moving or turning it.
+pub fn Recovery.act(self, edit body: Body) {
+  for form in @forms {
+    if not (form.is_cut and form.is_free()) { continue }
+    middle = form.piece.middle(body.foreseen)
+    var turning = Point {}
+    for i, edge in form.piece.rim {
+      turning += (body.foreseen[edge.from] - middle) * form.outline[i].conjugate()
+    }
+
+    turn = turning.unit()
+    for i, edge in form.piece.rim {
+      way = middle + form.outline[i] * turn - body.foreseen[edge.from]
+      body.forces[edge.from] += way * shape_stiffness
+    }
+  }
+}
