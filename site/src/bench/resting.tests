@@ -140,6 +140,16 @@ test "a slit that a neighbor presses shut doesn't slip through itself" {
   expect deepest_overlap(bench.body) < 0.3
 }
 
+test "the clock doesn't stop while a letter is still nudging a cut one out of its place" {
+  set_time_limit(120s)
+  var bench = Bench(Word.read("Sbл    "), :italic, :vise)
+  hold(edit bench, 100, 1s)
+  snip(edit bench, Point(0.75, -0.14), Point(-0.03, 0.18))
+  hold(edit bench, 100, 2s)
+  hold(edit bench, 0, 10s)
+  expect unrest(bench.body) == []
+}
+
 // Letters with long thin strokes, which can be wound round each other.
 const curly: List<Char> = "@&GSsaeMWEFZzCcgkKЖж35".chars.list()
 
