@@ -94,9 +94,10 @@ pub fn Body.step(edit self, gravity: Point) {
   @forces.fill(Point {})
 }
 
-// Whether all that's left of the motion is too slow to see.
+// Whether all that's left of the motion is too slow to see, and too slow for its drag to light a
+// hairline that's pushing another piece along.
 pub fn Body.is_still(self) -> Bool {
-  @velocities.all(velocity => velocity.length() < 2e-6 * @grain)
+  @velocities.all(velocity => velocity.length() < 5e-7 * @grain)
 }
 
 // The stress at each node, which is the mean over the rubber round it.
