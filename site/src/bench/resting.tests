@@ -11,7 +11,7 @@ import ../plane/rect { Rect }
 import ../rubber/body { Body }
 import ./bench { Bench, forget_contacts, ticks_per_second }
 import ./rig { Percent, Rig }
-import ./tangles { deepest_overlap }
+import ./tangles { deepest_overlap, holes_of }
 
 // The canvas in a window of 1280 by 800.
 const canvas_size = Point(1280.0, 534.0)
@@ -234,6 +234,19 @@ fn faults_after_wringing(seed: u32) -> List<Text> {
   faults_at_rest(edit bench)
 }
 
+// What first goes wrong with a hole, while a wrung letter comes back into shape.
+fn holes_spoiled_after_wringing(seed: u32) -> List<Text> {
+  var bench = wrung(seed)
+  holes = holes_of(bench.body)
+  for _ in 0..if holes.is_empty() { 0 } else { 120 } {
+    hold(edit bench, 0, 25ms)
+    faults = holes.flat_map(hole => hole.faults(bench.body))
+    if not faults.is_empty() { return faults }
+  }
+
+  []
+}
+
 test "no letter stays hooked on itself, however it's wrung" (seed: u32) {
   set_time_limit(120s)
   expect faults_after_wringing(seed) == []
@@ -242,6 +255,16 @@ test "no letter stays hooked on itself, however it's wrung" (seed: u32) {
 test "the wringing that once left a letter hooked on itself" {
   set_time_limit(120s)
   expect faults_after_wringing(each(9, 21, 61, 96, 112, 133)) == []
+}
+
+test "no hole is entered through its wall as a wrung letter comes back into shape" (seed: u32) {
+  set_time_limit(120s)
+  expect holes_spoiled_after_wringing(seed) == []
+}
+
+test "the wringing after which an @ once slipped through its own hole" {
+  set_time_limit(120s)
+  expect holes_spoiled_after_wringing(each(39, 100, 133, 220)) == []
 }
 
 // A tap, a line that stops in the rubber, or one that goes right across.
