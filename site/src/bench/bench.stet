@@ -75,10 +75,10 @@ pub fn Bench.set_rig(edit self, rig: Rig) {
     :threads => threads(@body, @rail_y())
   }
 
-  @recovery = @recovery.refitted(@body, piece => @has_home(piece))
+  @recovery = @recovery.refitted(@body, piece => @is_anchored(piece))
 }
 
-fn Bench.has_home(self, piece: Piece) -> Bool {
+fn Bench.is_anchored(self, piece: Piece) -> Bool {
   @seats.any(seat => seat.piece == piece)
     or (@rig == :pins and @mounts.any(mount => mount.is_on(@body, piece)))
 }
@@ -122,7 +122,7 @@ pub fn Bench.cancel(edit self, pointer: Int) { @hands.cancel(pointer) }
 pub fn Bench.lift(edit self, pointer: Int) {
   if @hands.blade_of(pointer) is some(drawn) {
     @snip(@blade_for(drawn))
-    @recovery = @recovery.refitted(@body, piece => @has_home(piece))
+    @recovery = @recovery.refitted(@body, piece => @is_anchored(piece))
   }
 
   @hands.lift(pointer)

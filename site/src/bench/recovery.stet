@@ -17,12 +17,13 @@ const farthest_snag = 0.2
 // The pull on a node of a cut piece's rim, for each em that it's out of shape.
 const shape_stiffness = 0.0002
 
-// `outline` is where the rim's nodes were cast, measured from their middle. A piece has a home if a
-// seat or a pin draws it back to where it was cast.
+// `outline` is where the rim's nodes were cast, measured from their middle. A piece is anchored if
+// a seat or a pin draws it back to where it was cast.
 data Form {
   piece: Piece,
   outline: List<Point>,
-  has_home: Bool = true,
+  has_hole: Bool,
+  is_anchored: Bool = true,
   is_cut: Bool = false,
   free_ticks: Int = 0,
 }
@@ -33,17 +34,18 @@ pub type Recovery { forms: List<Form> }
 pub fn Recovery.new(body: Body) -> Recovery {
   forms = pieces_of(body).map(piece => {
     middle = piece.middle(body.mesh.nodes)
-    Form { outline: piece.rim.map(edge => body.mesh.nodes[edge.from] - middle), piece }
+    outline = piece.rim.map(edge => body.mesh.nodes[edge.from] - middle)
+    Form { outline, has_hole: piece.has_hole(), piece }
   })
 
   Recovery { forms }
 }
 
 // Starts afresh after a snip or a change of rig.
-pub fn Recovery.refitted(self, body: Body, has_home: fn(Piece) -> Bool) -> Recovery {
+pub fn Recovery.refitted(self, body: Body, is_anchored: fn(Piece) -> Bool) -> Recovery {
   var refitted = Recovery(body)
   for edit form in refitted.forms {
-    form.has_home = has_home(form.piece)
+    form.is_anchored = is_anchored(form.piece)
     form.is_cut = not @forms.any(before => not before.is_cut and before.outline == form.outline)
   }
 
@@ -56,6 +58,9 @@ pub fn Recovery.interrupt(edit self) {
 
 fn Form.is_free(self) -> Bool { @free_ticks > ticks_before_slipping }
 
+// A stroke that slips past the rest could sweep through a hole, which a whole letter has to keep.
+fn Form.may_unhook(self) -> Bool { @is_free() and (@is_cut or not @has_hole) }
+
 fn Form.is_held(self, body: Body, hands: [Point]) -> Bool {
   hands.any(
     hand => @piece.nodes.any(node => body.positions[node].distance_to(hand) < finger_radius)
@@ -63,14 +68,14 @@ fn Form.is_held(self, body: Body, hands: [Point]) -> Bool {
 }
 
 fn Form.is_nearly_home(self, body: Body) -> Bool {
-  @has_home and @piece.rim.all(edge => {
+  @is_anchored and @piece.rim.all(edge => {
     body.positions[edge.from].distance_to(body.mesh.nodes[edge.from]) < farthest_snag
   })
 }
 
 // Counts a tick with no load, and lets whatever has snagged slip past.
 pub fn Recovery.tick(edit self, body: Body, hands: [Point], edit contacts: Contacts) {
-  var is_homing = List.filled(@forms.size, false), may_unhook = copy is_homing
+  var is_homing = List.filled(@forms.size, false)
 
   // A hand, a knock or a stray scrap presses on every piece in its cluster.
   for cluster in contacts.clusters(body) {
@@ -81,15 +86,12 @@ pub fn Recovery.tick(edit self, body: Body, hands: [Point], edit contacts: Conta
       edit form = @forms[piece]
       form.free_ticks = if is_held { 0 } else { least + 1 }
       is_homing[piece] = form.is_free() and is_nearly_home
-
-      // A neighbor could be pressing a whole letter's hole shut, and slipping would fold that over.
-      may_unhook[piece] = form.is_free() and (form.is_cut or cluster.size == 1)
     }
   }
 
   // No two pieces were cast in one place, so those that are going home will come clear.
   contacts.forget_between((one, other) => {
-    (is_homing[one] and is_homing[other]) or (one == other and may_unhook[one])
+    (is_homing[one] and is_homing[other]) or (one == other and @forms[one].may_unhook())
   })
 }
 

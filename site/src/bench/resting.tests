@@ -229,16 +229,20 @@ fn is_clinging(bench: Bench) -> Bool {
   unrest(plain.body) != [] and unrest(forgetful.body) == []
 }
 
+// A letter with a hole may stay hooked, since it has to keep its hole.
 fn faults_after_wringing(seed: u32) -> List<Text> {
   var bench = wrung(seed)
-  faults_at_rest(edit bench)
+  if holes_of(bench.body).is_empty() {
+    faults_at_rest(edit bench)
+  } else {
+    spoiled_holes(edit bench)
+  }
 }
 
 // What first goes wrong with a hole, while a wrung letter comes back into shape.
-fn holes_spoiled_after_wringing(seed: u32) -> List<Text> {
-  var bench = wrung(seed)
+fn spoiled_holes(edit bench: Bench) -> List<Text> {
   holes = holes_of(bench.body)
-  for _ in 0..if holes.is_empty() { 0 } else { 120 } {
+  for _ in 0..120 {
     hold(edit bench, 0, 25ms)
     faults = holes.flat_map(hole => hole.faults(bench.body))
     if not faults.is_empty() { return faults }
@@ -247,24 +251,21 @@ fn holes_spoiled_after_wringing(seed: u32) -> List<Text> {
   []
 }
 
-test "no letter stays hooked on itself, however it's wrung" (seed: u32) {
+test "however a letter is wrung, it keeps its holes, and comes unhooked if it has none" (
+  seed: u32,
+) {
   set_time_limit(120s)
   expect faults_after_wringing(seed) == []
 }
 
 test "the wringing that once left a letter hooked on itself" {
   set_time_limit(120s)
-  expect faults_after_wringing(each(9, 21, 61, 96, 112, 133)) == []
+  expect faults_after_wringing(each(61, 112)) == []
 }
 
-test "no hole is entered through its wall as a wrung letter comes back into shape" (seed: u32) {
+test "an @ that's hooked round its bowl never slips through its own hole" {
   set_time_limit(120s)
-  expect holes_spoiled_after_wringing(seed) == []
-}
-
-test "the wringing after which an @ once slipped through its own hole" {
-  set_time_limit(120s)
-  expect holes_spoiled_after_wringing(each(39, 100, 133, 220)) == []
+  expect faults_after_wringing(each(9, 21, 39, 96, 100, 133, 220)) == []
 }
 
 // A tap, a line that stops in the rubber, or one that goes right across.

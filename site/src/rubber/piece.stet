@@ -25,6 +25,13 @@ pub fn Piece.middle(self, places: [Point]) -> Point {
   sum / F64(@rim.size)
 }
 
+// Whether any of the rim is left after going once round it.
+pub fn Piece.has_hole(self) -> Bool {
+  var next = Map.of(@rim, edge => (edge.from, edge.to)), node = @rim[0].from
+  while next.swap_remove(node) is some(after) { node = after }
+  next.size > 0
+}
+
 // Whether it's too small to be a letter, as a dot, an accent or a comma is.
 pub fn Piece.is_mark(self) -> Bool { @size() < 0.45 }
 
