@@ -49,8 +49,12 @@ pub fn photograph(tab: BrowserTab) -> Image {
 }
 
 pub fn saved_picture(tab: BrowserTab, thumbnail: Str) -> Image {
+  count = tab.downloads().size
   tab.press_in(thumbnail, "enter")
   tab.press_in("Save as PNG", "enter")
+
+  // After ten quick downloads, the next has to wait its turn.
+  expect becomes_true(5s, () => tab.downloads().size > count)
   tab.press_in("Close", "enter")
-  read_png(tab.downloads().last()?.body else panic("nothing was saved"))
+  read_png(tab.downloads()[count].body)
 }
