@@ -4,6 +4,7 @@ import math { tau }
 import ../bench/fitting { Fitting }
 import ../bench/frame { Frame }
 import ../bench/hand { finger_radius }
+import ../light/contrast { gray_to_show }
 import ../light/picture { Picture }
 import ../plane/point { Point, Segment }
 import ../plane/rect { Rect }
@@ -23,8 +24,8 @@ pub fn draw(pen: CanvasRenderingContext2D, frame: Frame) {
   pen.translate(-frame.in_sight.left, -frame.in_sight.top)
 
   // A cut edge scatters a little light, which is how a dark letter can be found.
-  draw_lines(pen, frame.rim, max(0.004, 1.3 / scale), gray(112))
-  for fitting in frame.fittings { draw_fitting(pen, fitting, frame.in_sight) }
+  draw_lines(pen, frame.rim, max(0.004, 1.3 / scale), gray(gray_to_show(112, frame.backdrop)))
+  for fitting in frame.fittings { draw_fitting(pen, fitting, frame.in_sight, frame.backdrop) }
 }
 
 fn draw_picture(pen: Pen, picture: Picture) {
@@ -33,7 +34,7 @@ fn draw_picture(pen: Pen, picture: Picture) {
   pen.put_image_data(image, picture.left, picture.top)
 }
 
-fn draw_fitting(pen: Pen, fitting: Fitting, in_sight: Rect) {
+fn draw_fitting(pen: Pen, fitting: Fitting, in_sight: Rect, backdrop: u8) {
   match fitting {
     :vise(jaws) => draw_vise(pen, jaws, in_sight)
     :stud(place) => draw_stud(pen, place)
@@ -41,9 +42,9 @@ fn draw_fitting(pen: Pen, fitting: Fitting, in_sight: Rect) {
       pen,
       [Segment { from: Point(in_sight.left, y), to: Point(in_sight.right, y) }],
       0.03,
-      gray(52),
+      gray(gray_to_show(52, backdrop)),
     )
-    :thread(line) => draw_thread(pen, line)
+    :thread(line) => draw_thread(pen, line, backdrop)
     :pin(place) => draw_disc(pen, place, pad_radius)
     :blade(line) => draw_blade(pen, line)
     :pinch(span) => draw_pads(pen, span)
@@ -54,8 +55,8 @@ fn draw_fitting(pen: Pen, fitting: Fitting, in_sight: Rect) {
 
 const pad_radius = 0.022
 
-fn draw_thread(pen: Pen, line: Segment) {
-  draw_lines(pen, [line], 0.005, gray(170))
+fn draw_thread(pen: Pen, line: Segment, backdrop: u8) {
+  draw_lines(pen, [line], 0.005, gray(gray_to_show(170, backdrop)))
   draw_disc(pen, line.from, 0.008)
   draw_disc(pen, line.to, 0.014)
 }

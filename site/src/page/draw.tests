@@ -5,7 +5,7 @@ import ./png { Image }
 
 with test_tabs
 
-test "an unloaded word can be found when the table is as gray as its hairline was" {
+test "an unloaded word can be found on a table of middling gray" {
   tab = open_unloaded("I")
   tab.type("Turn front", "66")
   wait(100ms)
