@@ -1,5 +1,5 @@
 // Cuts and clamps are the player's work, so only a real change should take them away.
-import test_tabs { BrowserTab, wait }
+import test_tabs { BrowserTab, css, wait }
 import ./looking { open_unloaded, photograph, point_at }
 
 with test_tabs
@@ -36,4 +36,14 @@ test "pressing the typeface that's already chosen keeps the cuts" {
   tab = open_worked()
   expect pixels_changed(tab, "Sans") == 0
   expect pixels_changed(tab, "Serif") > 1000
+}
+
+test "no button that's already chosen changes what's on the table" {
+  set_time_limit(120s)
+  tab = open_worked()
+  chosen = tab.texts(css(".segmented [aria-pressed=true]"))
+  expect chosen.size == tab.count(css(".segmented"))
+
+  // A recast would hide what the buttons after it do, so the typeface's comes last.
+  expect chosen.reversed().filter(button => pixels_changed(tab, button) > 0) == []
 }
