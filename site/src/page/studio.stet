@@ -38,11 +38,13 @@ pub fn set_text(typed: Str) {
 }
 
 pub fn set_face(chosen: Typeface) {
+  if chosen == @face { return }
   @face = chosen
   recast()
 }
 
 pub fn set_rig(chosen: Rig) {
+  if chosen == @rig { return }
   @rig = chosen
   send(:set_rig(chosen))
 }
