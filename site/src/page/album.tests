@@ -74,3 +74,30 @@ test "each frozen picture has the pixels that the canvas had, whatever happens a
   expect [first, second].all(samples => samples.count(((_, _, color)) => not color.is_gray()) > 40)
   expect (bow.width, bow.height) == size_of_canvas(tab)
 }
+
+fn thumbnails(tab: BrowserTab) -> List<Text> {
+  List.filled_by(tab.count(css(".album button")), i => {
+    tab.name_of(css(".album button:nth-child({i + 1})"))
+  })
+}
+
+// Waits until the picture has been kept.
+fn freeze_word(tab: BrowserTab, word: Str) {
+  count = tab.count(css(".album button"))
+  tab.type("Your word", word)
+  wait(50ms)
+  tab.click("Freeze")
+  expect becomes_true(5s, () => tab.count(css(".album button")) > count)
+  wait(100ms)
+}
+
+test "a frozen picture outlasts a reload, pixel for pixel" {
+  set_time_limit(120s)
+  tab = open_tab("/")
+  freeze_word(tab, "Bow")
+  before = saved_picture(tab, "Picture 1: Bow")
+  tab.reload()
+  expect becomes_true(5s, () => thumbnails(tab) == ["Picture 1: Bow"])
+  expect saved_picture(tab, "Picture 1: Bow") == before
+  expect tab.downloads().all(file => file.name == "rainbow-letters-1.png")
+}
