@@ -1,3 +1,4 @@
+import random
 import test_tabs { BrowserTab, becomes_true, css, open_tab, wait }
 import ../light/polariscope { Color }
 import ./looking { canvas, color_at, open_unloaded, point_at, saved_picture }
@@ -100,4 +101,56 @@ test "a frozen picture outlasts a reload, pixel for pixel" {
   expect becomes_true(5s, () => thumbnails(tab) == ["Picture 1: Bow"])
   expect saved_picture(tab, "Picture 1: Bow") == before
   expect tab.downloads().all(file => file.name == "rainbow-letters-1.png")
+}
+
+fn discard_picture(tab: BrowserTab, thumbnail: Str) {
+  tab.press_in(thumbnail, "enter")
+  tab.click("Discard")
+  wait(100ms)
+}
+
+// Any of these might have a meaning in the name that a picture is kept under.
+const odd_words: List<Text> = ["I", "/", "1/2", "%2F", "é", "я:", "\"."]
+
+fn word_in(thumbnail: Str) -> Text { thumbnail.cut_text(": ").1 else panic("it names a word") }
+
+test "the album has each picture that wasn't discarded, newest first, whatever the reloads" {
+  set_time_limit(120s)
+  var rng = random.new(each(0..3)), words = List<Text>()
+  tab = open_unloaded("I")
+  for _ in 0..14 {
+    match rng.below(4) {
+      0 => tab.reload()
+      1 if not words.is_empty() => {
+        chosen = rng.below(words.size)
+        discard_picture(tab, thumbnails(tab)[chosen])
+        _ = words.remove(chosen)
+      }
+      else => {
+        words.insert(0, odd_words[rng.below(odd_words.size)])
+        freeze_word(tab, words[0])
+      }
+    }
+
+    expect becomes_true(5s, () => thumbnails(tab).map(name => word_in(name)) == words)
+    expect Set.of(thumbnails(tab).map(name => name.cut(':').0)).size == words.size
+  }
+}
+
+test "two tabs that freeze at once don't replace each other's pictures" {
+  set_time_limit(120s)
+  tabs = [open_unloaded("I"), open_unloaded("I")]
+  for tab in tabs { tab.click("Freeze") }
+  expect becomes_true(5s, () => tabs.all(tab => thumbnails(tab) == ["Picture 1: I"]))
+  wait(100ms)
+  tabs[0].reload()
+  expect becomes_true(5s, () => thumbnails(tabs[0]).size == 2)
+}
+
+test "a picture that the browser won't keep comes with a warning, and can still be saved" {
+  tab = open_unloaded("I")
+  tab.set_storage_full(true)
+  freeze_word(tab, "I")
+  expect becomes_true(5s, () => tab.has_text(css(".toasts"), "save it before you leave"))
+  expect saved_picture(tab, "Picture 1: I").width > 0
 }
