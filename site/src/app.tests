@@ -103,3 +103,7 @@ test "the page fits a phone" {
   tab.resize(390, 800)
   expect not tab.overflows_horizontally(css("html"))
 }
+
+test "the F key freezes while the keyboard is set to Russian" {
+  expect is_freeze_key(KeyEvent { key: "а", code: "KeyF" })
+}
