@@ -1,4 +1,5 @@
 import test_tabs { css, open_tab, wait }
+import ./lettering/alphabet
 import ./page/looking { canvas, is_dark, is_vivid, open_unloaded, scan }
 
 with test_tabs
@@ -106,4 +107,16 @@ test "the page fits a phone" {
 
 test "the F key freezes while the keyboard is set to Russian" {
   expect is_freeze_key(KeyEvent { key: "а", code: "KeyF" })
+}
+
+// A Latin layout such as Dvorak has an F of its own, and another letter in the usual place.
+test "every layout has one F key, which only freezes when it's pressed by itself" {
+  for character in alphabet.characters {
+    (key, is_latin) = ("{character}", Int(character) < 128)
+    is_f = key == "f" or key == "F"
+    expect (key, is_freeze_key(KeyEvent { key, code: "KeyF" })) == (key, is_f or not is_latin)
+    expect (key, is_freeze_key(KeyEvent { key, code: "KeyY" })) == (key, is_f)
+    expect not is_freeze_key(KeyEvent { key, code: "KeyF", in_text_field: true })
+    expect not is_freeze_key(KeyEvent { key, code: "KeyF", ctrl: true })
+  }
 }
