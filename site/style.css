@@ -36,6 +36,7 @@ hgroup p { margin: 0; font-size: 0.8rem; color: var(--muted-foreground) }
   position: relative;
   flex: 1;
   min-height: 16rem;
+  overflow: clip;
   background: black;
   border-block: 1px solid var(--border);
 }
@@ -45,6 +46,31 @@ hgroup p { margin: 0; font-size: 0.8rem; color: var(--muted-foreground) }
 .tool-snip { cursor: crosshair }
 .tool-pinch, .tool-clamp { cursor: grab }
 .tool-pinch.pressed, .tool-clamp.pressed { cursor: grabbing }
+
+.aim, .keys { position: absolute; pointer-events: none }
+canvas:not(:focus-visible) ~ :is(.aim, .keys) { display: none }
+
+/* White between two blacks shows on any table, and on any band. */
+.aim {
+  width: 1.3rem;
+  height: 1.3rem;
+  translate: -50% -50%;
+  border: 2px solid white;
+  border-radius: 50%;
+  box-shadow: 0 0 0 2px black, inset 0 0 0 2px black;
+}
+
+.aim.pressed { scale: 0.7 }
+
+.keys {
+  top: 0.5rem;
+  left: var(--gutter);
+  margin: 0;
+  padding: 0.2rem 0.6rem;
+  border-radius: var(--radius);
+  background: black;
+  font-size: 0.85rem;
+}
 
 .notice {
   position: absolute;

@@ -1,20 +1,21 @@
-// Turns what a mouse or fingers do on the canvas into commands.
+// Turns what a mouse, fingers or keys do on the canvas into commands.
 import ../plane/point { Point }
 import ./studio
 
 // The ids of the pointers that are down.
 pub var pressed: List<Int> = []
 
-fn place_of(event: PointerEvent) -> Point { Point(event.x / event.width, event.y / event.height) }
-
-pub fn press(event: PointerEvent) {
-  if event.button != 0 { return }
-  @pressed.push(event.id)
-  studio.send(:press(event.id, studio.tool, place_of(event)))
+pub fn place_of(event: PointerEvent) -> Point {
+  Point(event.x / event.width, event.y / event.height)
 }
 
-pub fn move(event: PointerEvent) {
-  if @pressed.has(event.id) { studio.send(:move(event.id, place_of(event))) }
+pub fn press(pointer: Int, place: Point) {
+  @pressed.push(pointer)
+  studio.send(:press(pointer, studio.tool, place))
+}
+
+pub fn move(pointer: Int, place: Point) {
+  if @pressed.has(pointer) { studio.send(:move(pointer, place)) }
 }
 
 pub fn lift(pointer: Int) {

@@ -5,7 +5,8 @@ import ../lettering/word { longest_word }
 import ./album { Album }
 import ./draw { draw }
 import ./filter_controls
-import ./pointers
+import ./keys { Aim }
+import ./pointers { place_of }
 import ./studio
 
 // Every pixel is worked out by the processor, so a very fine screen gets fewer than it has.
@@ -56,19 +57,23 @@ pub view Stage() {
   <div class="stage">
     <canvas
       id="table"
-      tabindex="-1"
+      tabindex="0"
       role="img"
       aria-label={
         if @notice.is_empty() { "“{studio.text}” in clear rubber" } else { "A bare light table" }
       }
+      aria-describedby="keys"
       class="tool-{studio.tool.name}"
       class.pressed={not pointers.pressed.is_empty()}
-      on.pointerdown={pointers.press(event)}
-      on.pointermove={pointers.move(event)}
+      on.pointerdown={if event.button == 0 { pointers.press(event.id, place_of(event)) }}
+      on.pointermove={pointers.move(event.id, place_of(event))}
       on.pointerup={pointers.lift(event.id)}
       on.pointercancel={pointers.cancel(event.id)}
+      on.keydown={keys.obey(event)}
+      on.blur={keys.cancel()}
       on.mount={await animate(element)}
     ></canvas>
+    <Aim/>
     <p class="notice" role="status">{@notice}</p>
     <Album/>
   </div>
