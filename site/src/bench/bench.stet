@@ -4,7 +4,7 @@ import ../lettering/typeset { cast_word }
 import ../lettering/word { Word }
 import ../plane/point { Point, Segment }
 import ../plane/rect { Rect }
-import ../plane/ring { winding }
+import ../rubber/blade { Blade }
 import ../rubber/body { Body, top_speed }
 import ../rubber/contact { Contacts, keep_inside, steps_per_search }
 import ../rubber/piece { Piece }
@@ -121,33 +121,25 @@ pub fn Bench.cancel(edit self, pointer: Int) { @hands.cancel(pointer) }
 
 pub fn Bench.lift(edit self, pointer: Int) {
   if @hands.blade_of(pointer) is some(drawn) {
-    @snip(@blade_for(drawn))
+    @snip(Blade(@body, drawn))
     @recovery = @recovery.refitted(@body, piece => @is_anchored(piece))
   }
 
   @hands.lift(pointer)
 }
 
-// A tap on a letter cuts a notch in to that spot from the nearest edge.
-fn Bench.blade_for(self, drawn: Segment) -> Segment {
-  rim = @body.rim.map(edge => edge.segment(@body.positions))
-  if drawn.length() > @body.grain or winding(rim, drawn.to) <= 0 { return drawn }
-  nearest = rim.min_by(edge => edge.distance_to(drawn.to)) else return drawn
-  Segment { from: nearest.nearest_to(drawn.to), to: drawn.to }
-}
-
 // A piece that's cut, or whose thread is, comes out of its seat, so that it can gape or fall.
-fn Bench.snip(edit self, blade: Segment) {
+fn Bench.snip(edit self, blade: Blade) {
   claim every other: Int {
     if @has_scissors(other) { (old self).has_scissors(other) }
   }
 
-  for mount in @mounts.filter(mount => mount.is_cut_by(@body, blade)) {
+  for mount in @mounts.filter(mount => mount.is_cut_by(@body, blade.line)) {
     @seats = @seats.filter(seat => not mount.is_on(@body, seat.piece))
   }
 
-  @mounts = @mounts.filter(mount => not mount.is_cut_by(@body, blade))
-  cut = snipped(@body, blade) else return
+  @mounts = @mounts.filter(mount => not mount.is_cut_by(@body, blade.line))
+  cut = snipped(@body, blade.line, spared: blade.spared) else return
   @contacts = Contacts(cut)
   @mounts = @mounts.filter_map(mount => mount.refitted(cut))
   @carriages = @carriages.filter_map(carriage => carriage.refitted(cut))

@@ -21,14 +21,14 @@ Mark is vector
 // `splits` has the node that was added on each edge that the slot's side crosses.
 type Cutting { blade: Segment, grain: F64, marks: List<Mark> = [], splits: Map<Edge, Int> = Map() }
 
-// Returns none if the blade misses.
-pub fn snipped(body: Body, blade: Segment) -> Body? {
+// Returns none if the blade misses. `spared` has all the nodes of any pieces that it's to leave.
+pub fn snipped(body: Body, blade: Segment, spared: Set<Int> = Set()) -> Body? {
   var cutting = Cutting { blade, grain: body.grain }
   for node, now in body.positions {
     cutting.marks.push(Mark {
       cast: body.mesh.nodes[node],
       now,
-      clearance: cutting.clearance_at(now),
+      clearance: if spared.has(node) { body.grain } else { cutting.clearance_at(now) },
     })
   }
 
@@ -40,9 +40,11 @@ pub fn snipped(body: Body, blade: Segment) -> Body? {
   positions = cutting.marks.map(mark => mark.now)
   nodes = cutting.marks.map(mark => mark.cast)
   least_area = 0.001 * body.grain * body.grain
-  triangles.retain(
-    triangle => triangle.area(nodes) > least_area and not spans(triangle, positions, blade)
-  )
+  triangles.retain(triangle => {
+    spared.has(triangle.a)
+      or (triangle.area(nodes) > least_area and not spans(triangle, positions, blade))
+  })
+
   var mesh = Mesh { nodes, triangles }
   sever_necks(edit mesh, body.rim, body.grain)
   swept(mesh, positions, body.grain)
