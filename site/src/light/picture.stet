@@ -17,15 +17,21 @@ pub fn paint(
   width: Size,
   height: Size,
 ) -> Picture {
-  // Where there's no stress, there's nothing to see, however the rubber lies.
-  claim if stresses.all(is_zero) { is_plain(result.pixels, scope.backdrop.green) }
+  // Where there's no stress to speak of, there's nothing to see, however the rubber lies.
+  claim if stresses.all(is_faint) { is_plain(result.pixels, scope.backdrop.green) }
 
   var picture = blank(Rect.around(points), width, height, scope.backdrop)
   for triangle in triangles { picture.fill(triangle, points, stresses, scope) }
   picture
 }
 
-spec fn is_zero(stress: Stress) -> Bool { stress.normal == 0.0 and stress.shear == 0.0 }
+// Rounding leaves a trace of stress even in rubber that has just been cast, so none is exactly
+// zero.
+spec fn is_faint(stress: Stress) -> Bool { is_within(stress, 0.0001) }
+
+spec fn is_within(stress: Stress, limit: F64) -> Bool {
+  stress.normal.abs() <= limit and stress.shear.abs() <= limit
+}
 
 // Whether every pixel is opaque, and one level of gray.
 spec fn is_plain(pixels: [u8], level: u8) -> Bool {
@@ -64,7 +70,7 @@ fn Picture.fill(
   stresses: [Stress],
   scope: Polariscope,
 ) {
-  spec is_unloaded = stresses.all(is_zero) and is_plain(old @pixels, scope.backdrop.green)
+  spec is_unloaded = stresses.all(is_faint) and is_plain(old @pixels, scope.backdrop.green)
   claim if is_unloaded { is_plain(@pixels, scope.backdrop.green) }
 
   doubled_area = 2.0 * triangle.area(points)
@@ -76,7 +82,9 @@ fn Picture.fill(
   (slope_b, slope_c) = ((a - c).turned() / doubled_area, (b - a).turned() / doubled_area)
   at_a = stresses[triangle.a]
   (to_b, to_c) = (stresses[triangle.b] - at_a, stresses[triangle.c] - at_a)
-  prove if is_unloaded { is_zero(at_a) and is_zero(to_b) and is_zero(to_c) }
+  prove if is_unloaded {
+    is_faint(at_a) and is_within(to_b, 0.00021) and is_within(to_c, 0.00021)
+  }
 
   bounds = Rect.around([a, b, c])
   for y in next_pixel(bounds.top, @height)..next_pixel(bounds.bottom, @height) {
@@ -89,19 +97,19 @@ fn Picture.fill(
       (share_b, share_c) = (offset.dot(slope_b), offset.dot(slope_c))
       is_inside = share_b >= -overlap and share_c >= -overlap and share_b + share_c <= 1.0 + overlap
       if not is_inside { continue }
-      prove share_b.abs() <= 2.0 and share_c.abs() <= 2.0
+      prove share_b.abs() <= 1.25 and share_c.abs() <= 1.25
       @set(x, y, scope.color_of(blend(at_a, to_b, to_c, share_b, share_c)))
     }
   }
 }
 
 inline fn blend(at_a: Stress, to_b: Stress, to_c: Stress, share_b: F64, share_c: F64) -> Stress {
-  claim if is_zero(at_a)
-      and is_zero(to_b)
-      and is_zero(to_c)
-      and share_b.abs() <= 2.0
-      and share_c.abs() <= 2.0 {
-    is_zero(result)
+  claim if is_faint(at_a)
+      and is_within(to_b, 0.00021)
+      and is_within(to_c, 0.00021)
+      and share_b.abs() <= 1.25
+      and share_c.abs() <= 1.25 {
+    is_within(result, 0.0007)
   }
 
   at_a + to_b * share_b + to_c * share_c

@@ -67,7 +67,7 @@ pub fn Polariscope.new(filters: Filters) -> Polariscope {
 // With filters at α and β, a principal stress at θ and a delay of δ radians, the light that gets
 // through is cos²(α − β) − sin 2(α − θ) × sin 2(β − θ) × sin²(δ / 2).
 pub fn Polariscope.color_of(self, stress: Stress) -> Color {
-  spec is_unloaded = stress.normal.abs() <= 0.0005 and stress.shear.abs() <= 0.0005
+  spec is_unloaded = stress.normal.abs() <= 0.0007 and stress.shear.abs() <= 0.0007
   claim if is_unloaded { result.is_gray() and result == @backdrop }
   claim if is_unloaded and @filters.are_crossed() { result == black }
 
