@@ -1,7 +1,7 @@
 // All that there is to see at one moment.
 import ../light/filters { Filters }
-import ../light/picture { Picture, paint }
-import ../light/polariscope { Polariscope }
+import ../light/picture { Picture, is_plain, paint }
+import ../light/polariscope { Polariscope, Stress }
 import ../plane/point { Point, Segment }
 import ../plane/rect { Rect }
 import ./bench { Bench }
@@ -17,6 +17,13 @@ pub data Frame {
 }
 
 pub fn frame_of(bench: Bench, filters: Filters, width: Size, height: Size) -> Frame {
+  // Unloaded rubber looks like the table round it, which is black between crossed filters.
+  claim if bench.body.stresses().all(Stress.is_faint) {
+    is_plain(result.picture.pixels, result.backdrop)
+  }
+
+  claim if filters.are_crossed() { result.backdrop == 0 }
+
   (in_sight, scope) = (bench.in_sight(), Polariscope(filters))
   body = bench.body
   scale = F64(width) / in_sight.width()

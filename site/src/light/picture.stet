@@ -18,23 +18,15 @@ pub fn paint(
   height: Size,
 ) -> Picture {
   // Where there's no stress to speak of, there's nothing to see, however the rubber lies.
-  claim if stresses.all(is_faint) { is_plain(result.pixels, scope.backdrop.green) }
+  claim if stresses.all(Stress.is_faint) { is_plain(result.pixels, scope.backdrop.green) }
 
   var picture = blank(Rect.around(points), width, height, scope.backdrop)
   for triangle in triangles { picture.fill(triangle, points, stresses, scope) }
   picture
 }
 
-// Rounding leaves a trace of stress even in rubber that has just been cast, so none is exactly
-// zero.
-spec fn is_faint(stress: Stress) -> Bool { is_within(stress, 0.0001) }
-
-spec fn is_within(stress: Stress, limit: F64) -> Bool {
-  stress.normal.abs() <= limit and stress.shear.abs() <= limit
-}
-
 // Whether every pixel is opaque, and one level of gray.
-spec fn is_plain(pixels: [u8], level: u8) -> Bool {
+pub spec fn is_plain(pixels: [u8], level: u8) -> Bool {
   pixels.size % 4 == 0 and every i, byte in pixels {
     byte == if i % 4 == 3 { 255 } else { level }
   }
@@ -70,7 +62,7 @@ fn Picture.fill(
   stresses: [Stress],
   scope: Polariscope,
 ) {
-  spec is_unloaded = stresses.all(is_faint) and is_plain(old @pixels, scope.backdrop.green)
+  spec is_unloaded = stresses.all(Stress.is_faint) and is_plain(old @pixels, scope.backdrop.green)
   claim if is_unloaded { is_plain(@pixels, scope.backdrop.green) }
 
   doubled_area = 2.0 * triangle.area(points)
@@ -83,7 +75,7 @@ fn Picture.fill(
   at_a = stresses[triangle.a]
   (to_b, to_c) = (stresses[triangle.b] - at_a, stresses[triangle.c] - at_a)
   prove if is_unloaded {
-    is_faint(at_a) and is_within(to_b, 0.00021) and is_within(to_c, 0.00021)
+    at_a.is_faint() and to_b.is_within(0.00021) and to_c.is_within(0.00021)
   }
 
   bounds = Rect.around([a, b, c])
@@ -104,12 +96,12 @@ fn Picture.fill(
 }
 
 inline fn blend(at_a: Stress, to_b: Stress, to_c: Stress, share_b: F64, share_c: F64) -> Stress {
-  claim if is_faint(at_a)
-      and is_within(to_b, 0.00021)
-      and is_within(to_c, 0.00021)
+  claim if at_a.is_faint()
+      and to_b.is_within(0.00021)
+      and to_c.is_within(0.00021)
       and share_b.abs() <= 1.25
       and share_c.abs() <= 1.25 {
-    is_within(result, 0.0007)
+    result.is_within(0.0007)
   }
 
   at_a + to_b * share_b + to_c * share_c

@@ -10,12 +10,23 @@ pub Stress is vector
 
 pub fn Stress.orders(self) -> F64 { (@normal * @normal + @shear * @shear).sqrt() }
 
+pub spec fn Stress.is_within(self, limit: F64) -> Bool {
+  @normal.abs() <= limit and @shear.abs() <= limit
+}
+
+// Rounding leaves a trace of stress even in rubber that has just been cast.
+pub spec fn Stress.is_faint(self) -> Bool { @is_within(0.0001) }
+
 // The stress at which this rubber's effect on light has clearly begun to level off.
 const leveling_orders = 4.0
 
 // The rubber delays light less and less for each further bit of stress. Without that, a hard bend
 // would have bands too fine to see, and look gray.
-pub fn Stress.leveled(self) -> Stress { self / (1.0 + @orders() / leveling_orders).sqrt() }
+pub fn Stress.leveled(self) -> Stress {
+  claim if @is_faint() { result.is_faint() }
+
+  self / (1.0 + @orders() / leveling_orders).sqrt()
+}
 
 // A color as a screen takes it.
 pub data Color { red: u8, green: u8, blue: u8 }
@@ -67,7 +78,7 @@ pub fn Polariscope.new(filters: Filters) -> Polariscope {
 // With filters at α and β, a principal stress at θ and a delay of δ radians, the light that gets
 // through is cos²(α − β) − sin 2(α − θ) × sin 2(β − θ) × sin²(δ / 2).
 pub fn Polariscope.color_of(self, stress: Stress) -> Color {
-  spec is_unloaded = stress.normal.abs() <= 0.0007 and stress.shear.abs() <= 0.0007
+  spec is_unloaded = stress.is_within(0.0007)
   claim if is_unloaded { result.is_gray() and result == @backdrop }
   claim if is_unloaded and @filters.are_crossed() { result == black }
 
