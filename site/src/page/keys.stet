@@ -13,6 +13,8 @@ const step = 8.0
 // As shares of the way across and down the canvas.
 var place = Point(0.5, 0.5)
 
+live is_down = pointers.pressed.has(pointer)
+
 pub fn obey(event: KeyEvent) {
   if event.ctrl or event.meta or event.alt { return }
   match event.key {
@@ -36,20 +38,19 @@ fn move(right: F64, down: F64) {
 }
 
 fn press_or_lift() {
-  if pointers.pressed.has(pointer) {
-    pointers.lift(pointer)
-  } else {
-    pointers.press(pointer, @place)
-  }
+  if @is_down { pointers.lift(pointer) } else { pointers.press(pointer, @place) }
 }
 
-pub fn cancel() { pointers.cancel(pointer) }
+// Any command wakes the simulation, so none is sent when there's nothing to give up.
+pub fn cancel() {
+  if @is_down { pointers.cancel(pointer) }
+}
 
 // This lies over the canvas, so it's never in a frozen picture.
 pub view Aim() {
   <div
     class="aim"
-    class.pressed={pointers.pressed.has(pointer)}
+    class.pressed={@is_down}
     style.left="{100.0 * @place.x}%"
     style.top="{100.0 * @place.y}%"
   ></div>
