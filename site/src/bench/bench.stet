@@ -1,4 +1,5 @@
 // A word on the light table, with everything that's loading it.
+import bytes { Bytes }
 import ../lettering/typeface { Typeface }
 import ../lettering/typeset { cast_word }
 import ../lettering/word { Word }
@@ -40,6 +41,7 @@ pub type Bench {
   idle_ticks: Int = 0,  // Since the player last did anything.
   still_ticks: Int = 0,
 }
+pub Bench is Bytes
 
 pub fn Bench.new(word: Word, face: Typeface, rig: Rig) -> Bench {
   claim identical(result.body.mesh, cast_word(word, face).mesh)

@@ -1,6 +1,7 @@
 // The jaws only reach a word's tallest letters. So in the vise each letter also rides on two studs,
 // which keep it upright and on its line, and close on it as the jaws do. They slide freely from
 // side to side, so it's still its neighbors that push it along.
+import bytes { Bytes }
 import ../plane/point { Point, Segment }
 import ../rubber/body { Body }
 import ../rubber/patch { Patch }
@@ -17,6 +18,7 @@ const stud_depth = 0.55
 const closing_height = 0.5
 
 pub type Carriage { one: Patch, other: Patch }
+pub Carriage is Bytes
 
 pub fn carriages(body: Body) -> List<Carriage> {
   pieces_of(body).filter(piece => not piece.is_mark()).filter_map(piece => {

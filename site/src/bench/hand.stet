@@ -1,5 +1,6 @@
 // The two things that a hand does to rubber. It has only so much strength, so however far it's
 // moved, it can't tear a letter or force one through another.
+import bytes { Bytes }
 import math { pi }
 import ../plane/point { Point, Segment }
 import ../rubber/body { Body, top_speed }
@@ -32,6 +33,7 @@ pub type Pinch {
   full_force: F64,
   force: F64 = 0.0,
 }
+pub Pinch is Bytes
 
 // Returns none if there's no rubber within a finger's reach.
 pub fn Pinch.at(body: Body, point: Point) -> Pinch? {

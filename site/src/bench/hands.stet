@@ -1,4 +1,5 @@
 // Every pointer that's down, and every clamp that one has left behind.
+import bytes { Bytes }
 import ../plane/point { Point, Segment }
 import ../rubber/body { Body }
 import ./fitting { Fitting }
@@ -12,8 +13,10 @@ type Deed = holding(pinch: Pinch, reach: Point) | shoving(Fingertip) | aiming(fr
 // A clamp that has been left on the rubber has no pointer.
 type Hand { pointer: Int?, tool: Tool, place: Point, deed: Deed }
   claim (@deed is :aiming(_)) == (@tool == :snip)
+pub Hand is Bytes
 
 pub type Hands { all: List<Hand> }
+pub Hands is Bytes
 
 pub fn Hands.new() -> Hands { Hands { all: [] } }
 

@@ -1,4 +1,5 @@
 // The pins and threads that hold each piece in its place. None pulls until its piece has moved.
+import bytes { Bytes }
 import ../plane/point { Point, Segment }
 import ../rubber/body { Body }
 import ../rubber/patch { Patch, Pose }
@@ -14,6 +15,7 @@ const pin_depth = 0.6
 const thread_depth = 0.5
 
 pub type Mount { patch: Patch, fixing: Fixing }
+pub Mount is Bytes
 
 type Fixing = pin | thread(hook: Point)
 

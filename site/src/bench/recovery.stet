@@ -1,6 +1,7 @@
 // Gives each piece its shape back, once it has been free of loads and hands for a while. Its own
 // stiffness isn't always enough. It may be snagged on a neighbor or on itself, or a thin neck may
 // be too weak to drag the rest across the table.
+import bytes { Bytes }
 import ../plane/point { Point }
 import ../rubber/body { Body }
 import ../rubber/contact { Contacts }
@@ -30,6 +31,7 @@ data Form {
 
 // There's a form for each piece, in the order of `pieces_of`.
 pub type Recovery { forms: List<Form> }
+pub Recovery is Bytes
 
 pub fn Recovery.new(body: Body) -> Recovery {
   forms = pieces_of(body).map(piece => {

@@ -1,5 +1,6 @@
 // Each piece lies in a shallow seat of its own shape. There's play enough for it to bend and to
 // press on its neighbors, but no load can topple it, and it slides home once the load has gone.
+import bytes { Bytes }
 import ../plane/point { Point }
 import ../rubber/body { Body }
 import ../rubber/piece { Piece, pieces_of }
@@ -27,6 +28,7 @@ pub type Seat {
   strength: F64 = full_strength,
   overrun: F64 = 0.0,
 }
+pub Seat is Bytes
 
 // `play` is how far any spot on a capital can stray from its place.
 pub fn seats(body: Body, play: F64) -> List<Seat> {

@@ -1,4 +1,5 @@
 // Finds the points that are near a place, without looking at all of them.
+import bytes { Bytes }
 import ./point { Point }
 
 // The grid wraps round after this many cells each way, so it covers the whole plane.
@@ -8,6 +9,7 @@ const no_point = -1
 
 // Each cell has a linked list of its points' numbers.
 pub type Grid { cell_size: F64, firsts: List<i32>, nexts: List<i32> = [] }
+pub Grid is Bytes
 
 pub fn Grid.new(cell_size: F64) -> Grid {
   Grid { cell_size, firsts: List.filled(side * side, i32(no_point)) }

@@ -1,5 +1,6 @@
 // Rubber in motion. Time is counted in steps, each so short that a wave crosses only half a
 // triangle.
+import bytes { Bytes }
 import ../light/polariscope { Stress }
 import ../plane/point { Point }
 import ./element { Element }
@@ -31,6 +32,7 @@ pub type Body {
 }
   // The outline that's drawn and touched is always that of the triangles.
   claim @rim == @mesh.rim()
+pub Body is Bytes
 
 pub fn Body.new(take mesh: Mesh, grain: F64) -> Body {
   positions = copy mesh.nodes

@@ -1,5 +1,6 @@
 // What happens where the rim touches other rubber, a wall or a fingertip. Everything is oiled, so
 // there's no friction to lock a stress in once its load has gone.
+import bytes { Bytes }
 import ../plane/grid { Grid }
 import ../plane/point { Point }
 import ../plane/rect { Rect }
@@ -33,6 +34,7 @@ data Link { piece: Int = 0, before: Int = 0, after: Int = 0, cast_heading: Point
 
 // `rims` has each piece's own edges.
 pub type Contacts { links: List<Link>, rims: List<List<Edge>>, grid: Grid, pairs: List<Pair> = [] }
+pub Contacts is Bytes
 
 pub fn Contacts.new(body: Body) -> Contacts {
   var links = headings_of(body, body.mesh.nodes).map(way => Link { cast_heading: way.unit() })

@@ -1,5 +1,6 @@
 // How one triangle of rubber pushes back. This is corotated linear elasticity, written with complex
 // numbers, in units where the shear modulus is 1.
+import bytes { Bytes }
 import ../light/polariscope { Stress }
 import ../plane/point { Point }
 import ./mesh { Triangle }
@@ -22,6 +23,7 @@ pub type Element {
   slope_b: Point,
   slope_c: Point,
 }
+pub Element is Bytes
 
 pub fn Element.new(triangle: Triangle, nodes: [Point]) -> Element {
   area = triangle.area(nodes)

@@ -1,5 +1,6 @@
 // A small round area by which something holds the rubber. A load on a single node would tear it out
 // of shape, so a patch shares the load among the nodes round a spot.
+import bytes { Bytes }
 import ../plane/point { Point }
 import ./body { Body }
 import ./mesh { Mesh }
@@ -15,6 +16,7 @@ pub type Patch {
   lever: Point,  // From the middle to the spot.
   spread: F64,   // The mean of the offsets' squares.
 }
+pub Patch is Bytes
 
 // Where a patch's spot is now, and how it has been turned, as a vector whose length is 1.
 pub data Pose { place: Point, turn: Point = Point(1.0, 0.0) }
