@@ -131,6 +131,8 @@ canvas:not(:focus-visible) ~ :is(.aim, .keys) { display: none }
 
 dialog.still { width: min(64rem, 94vw); max-width: none }
 .still img { display: block; width: 100%; max-height: 70dvh; margin-bottom: 1rem; object-fit: contain }
+.excuse { margin: 0; color: var(--muted-foreground) }
+.excuse:not(:empty) { margin-bottom: 1rem }
 
 @media (max-width: 56rem) {
   h1 { font-size: 1.35rem }

@@ -1,6 +1,7 @@
 // The page's way in to the simulation, which runs as Wasm.
 import ./bench/bench { Bench, ticks_per_second }
 import ./bench/frame { Frame, frame_of }
+import ./bench/frozen { FrozenTable, Table }
 import ./bench/hands { Tool }
 import ./bench/rig { Percent, Rig }
 import ./lettering/typeface { Typeface }
@@ -10,12 +11,18 @@ import ./light/filters { Filters }
 import ./plane/point { Point }
 
 // Being unique, this stays in the Wasm's memory, and the page holds a handle to it.
-pub unique type Engine { bench: Bench, ticks_due: F64 = 0.0 }
+// The text and typeface are those that the bench's rubber was cast from.
+pub unique type Engine {
+  bench: Bench,
+  text: Text = "",
+  face: Typeface = :sans,
+  ticks_due: F64 = 0.0,
+}
 
 // Something that the player has done since the last frame. A place is given as shares of the way
 // across and down the canvas.
 pub type Command =
-  | cast(word: Word, face: Typeface, rig: Rig)
+  | cast(text: Text, word: Word, face: Typeface, rig: Rig)
   | set_rig(Rig)
   | flick
   | press(pointer: Int, tool: Tool, place: Point)
@@ -28,7 +35,7 @@ export fn start() -> Engine { Engine { bench: Bench(no_word, :sans, :vise) } }
 export fn Engine.obey(edit self, command: Command) {
   // The rubber is the word that was cast, joined as it was cast, until scissors are lifted.
   claim match command {
-    :cast(word, face, _) => identical(@bench.body.mesh, cast_word(word, face).mesh)
+    :cast(_, word, face, _) => identical(@bench.body.mesh, cast_word(word, face).mesh)
     :lift(pointer) if (old @bench).has_scissors(pointer) => true
     else => identical(@bench.body.mesh, old @bench.body.mesh)
   }
@@ -42,7 +49,7 @@ export fn Engine.obey(edit self, command: Command) {
   }
 
   match command {
-    :cast(word, face, rig) => @bench = Bench(word, face, rig)
+    :cast(text, word, face, rig) => @lay_out(Table { text, face, bench: Bench(word, face, rig) })
     :set_rig(rig) => @bench.set_rig(rig)
     :flick => @bench.flick()
     :press(pointer, tool, place) => @bench.press(pointer, tool, @bench.in_sight().at(place))
@@ -76,3 +83,32 @@ export fn Engine.advance(edit self, load: Percent, aspect: F64, seconds: F64) ->
 export fn Engine.frame(self, filters: Filters, width: Size, height: Size) -> Frame {
   frame_of(@bench, filters, width, height)
 }
+
+fn Engine.table(self) -> Table { Table { text: @text, face: @face, bench: @bench } }
+
+fn Engine.lay_out(edit self, take table: Table) {
+  Table { text, face, bench } = take table
+  @text = text
+  @face = face
+  @bench = bench
+}
+
+// What the controls have to read, once a table has come back.
+pub data Controls { text: Text, face: Typeface, rig: Rig, load: Percent, filters: Filters }
+
+// Returns the file to keep with a picture.
+export fn Engine.freeze(self, filters: Filters) -> List<u8> {
+  FrozenTable { table: @table(), filters }.packed()
+}
+
+// Returns none, and does nothing, if the file can't be read.
+export fn Engine.thaw(edit self, file: [u8]) -> Controls? {
+  FrozenTable { table, filters } = take try FrozenTable.unpacked(file)
+  @lay_out(table)
+  @bench.clamp_pinches()
+  @bench.cancel_all()
+  @bench.wake()
+  Controls { text: @text, face: @face, rig: @bench.rig, load: @bench.load, filters }
+}
+
+export fn can_read(file: [u8]) -> Bool { FrozenTable.unpacked(file) is not none }

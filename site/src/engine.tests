@@ -6,7 +6,7 @@ const canvas_aspect = 2.0
 
 fn engine_of(text: Str, face: Typeface, rig: Rig) -> Engine {
   var engine = start()
-  engine.obey(:cast(Word.read(text), face, rig))
+  engine.obey(:cast(text, Word.read(text), face, rig))
   engine
 }
 

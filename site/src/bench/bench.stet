@@ -30,8 +30,8 @@ pub type Bench {
   slack: F64,
   contacts: Contacts,
   recovery: Recovery,
-  rig: Rig = :vise,
-  load: Percent = 0,
+  pub readonly rig: Rig = :vise,
+  pub readonly load: Percent = 0,
   aspect: F64 = 2.0,  // The screen's width over its height.
   walls: Rect = Rect {},
   mounts: List<Mount> = [],
@@ -41,6 +41,7 @@ pub type Bench {
   idle_ticks: Int = 0,  // Since the player last did anything.
   still_ticks: Int = 0,
 }
+
 pub Bench is Bytes
 
 pub fn Bench.new(word: Word, face: Typeface, rig: Rig) -> Bench {
@@ -120,6 +121,8 @@ pub fn Bench.press(edit self, pointer: Int, tool: Tool, place: Point) {
 
 pub fn Bench.move(edit self, pointer: Int, place: Point) { @hands.move(pointer, place) }
 pub fn Bench.cancel(edit self, pointer: Int) { @hands.cancel(pointer) }
+pub fn Bench.cancel_all(edit self) { @hands.cancel_all() }
+pub fn Bench.clamp_pinches(edit self) { @hands.clamp_pinches() }
 
 pub fn Bench.lift(edit self, pointer: Int) {
   if @hands.blade_of(pointer) is some(drawn) {

@@ -33,6 +33,7 @@ pub type Pinch {
   full_force: F64,
   force: F64 = 0.0,
 }
+
 pub Pinch is Bytes
 
 // Returns none if there's no rubber within a finger's reach.

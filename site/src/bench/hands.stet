@@ -13,6 +13,7 @@ type Deed = holding(pinch: Pinch, reach: Point) | shoving(Fingertip) | aiming(fr
 // A clamp that has been left on the rubber has no pointer.
 type Hand { pointer: Int?, tool: Tool, place: Point, deed: Deed }
   claim (@deed is :aiming(_)) == (@tool == :snip)
+
 pub Hand is Bytes
 
 pub type Hands { all: List<Hand> }
@@ -90,6 +91,16 @@ pub fn Hands.lift(edit self, pointer: Int) {
 
 // Ends a gesture as if it had never begun.
 pub fn Hands.cancel(edit self, pointer: Int) { @all.retain(hand => hand.pointer != pointer) }
+
+// Turns each pinch that's being held into a clamp.
+pub fn Hands.clamp_pinches(edit self) {
+  for edit hand in @all {
+    if hand.deed is :holding(_, _) { hand = Hand { ..hand, pointer: none, tool: :clamp } }
+  }
+}
+
+// Leaves just the clamps that have been let go.
+pub fn Hands.cancel_all(edit self) { @all.retain(hand => hand.pointer is none) }
 
 pub fn Hands.act(edit self, edit body: Body) {
   for edit hand in @all {

@@ -28,6 +28,7 @@ pub type Seat {
   strength: F64 = full_strength,
   overrun: F64 = 0.0,
 }
+
 pub Seat is Bytes
 
 // `play` is how far any spot on a capital can stray from its place.

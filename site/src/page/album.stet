@@ -1,22 +1,32 @@
-// Pictures of the canvas, which the browser keeps until they're discarded.
+// Pictures of the canvas and their tables, which the browser keeps until they're discarded.
 import browser
 import icons { Icon }
 import page
 import widgets/dialog
 import widgets/toasts
+import ../engine
 import ./studio
 
-// Two tabs can give out the same number, so it's the id that tells pictures apart.
-data Still { key id: Text, number: Int, word: Text, file: File }
+// Two tabs can give out the same number, so it's the id that tells pictures apart. Older pictures
+// have no table.
+data Still { key id: Text, number: Int, word: Text, file: File, table: File? }
 
 const folder = "stills/"
 
 fn Still.storage_key(self) -> Text { "{folder}{@id}/{@number}/{@word}" }
 
-fn Still.from_storage(key: Str, file: File) -> Still? {
+fn table_key(id: Str) -> Text { "{folder}{id}/table" }
+
+fn Still.from_storage(key: Str, kept: Map<Text, File>) -> Still? {
   (id, after_id) = (try key.strip_prefix(folder)).cut('/')
   (number, word) = (try after_id).cut('/')
-  Still { id, number: try number.to_int(), word: try word, file }
+  Still {
+    id,
+    number: try number.to_int(),
+    word: try word,
+    file: try kept.get(key),
+    table: kept.get(table_key(id)),
+  }
 }
 
 // The newest is first.
@@ -33,29 +43,47 @@ fn show(take still: Still) {
 }
 
 task show_kept_stills {
-  kept = await Storage.files(folder) else return
-  for (key, file) in kept {
-    if Still.from_storage(key, file) is some(still) { show(still) }
+  files = await Storage.files(folder) else return
+  kept = Map.of(files, entry => entry)
+  for key, _ in kept {
+    if Still.from_storage(key, kept) is some(still) { show(still) }
   }
 }
 
+// Both writes start at once, so that a Discard can't come between them.
 fn keep(still: Still) {
   show(still)
-  if not await Storage.set_file(still.storage_key(), still.file) {
+  (has_picture, has_table) = await all(
+    () => await Storage.set_file(still.storage_key(), still.file),
+    () => await Storage.set_file(table_key(still.id), still.table),
+  )
+
+  if not has_picture {
     toasts.show("This browser won’t keep the picture, so save it before you leave.", kind: :warning)
+    _ = await Storage.set_file(table_key(still.id), none)
+  } else if not has_table {
+    toasts.show(
+      "This browser won’t keep the picture’s table, so thaw or print it before you leave.",
+      kind: :warning,
+    )
   }
 }
 
-pub action freeze() {
+pub fn freeze() {
+  if @has_letters { studio.ask(:freeze) }
+}
+
+// Takes a picture of the canvas, which has to be showing this table.
+pub action add(canvas: HTMLCanvasElement, take table_bytes: List<u8>) {
   overlap if running
 
-  if not @has_letters { return }
   @last_number += 1
   number = @last_number
   word = copy studio.text
-  if await document.element("canvas#table").blob("image/png") is some(png) {
+  if await canvas.blob("image/png") is some(png) {
     file = File([png], "rainbow-letters-{number}.png", type: "image/png")
-    await keep(Still { id: page.uuid(), number, word, file })
+    table = Files.from_bytes("table", "application/octet-stream", table_bytes)
+    await keep(Still { id: page.uuid(), number, word, file, table })
   } else {
     toasts.show("This browser wouldn’t take the picture.", kind: :error)
   }
@@ -66,7 +94,12 @@ action discard(still: Still) {
 
   @stills.retain(other => other.id != still.id)
   @opened = none
-  if not await Storage.set_file(still.storage_key(), none) {
+  erased = await all(
+    () => await Storage.set_file(table_key(still.id), none),
+    () => await Storage.set_file(still.storage_key(), none),
+  )
+
+  if erased != (true, true) {
     toasts.show("This browser wouldn’t erase the picture, so it may come back.", kind: :warning)
   }
 }
@@ -89,15 +122,45 @@ pub view Album() {
       </button>
     }
   </div>
-  if @opened is some(shown) {
-    <dialog.Dialog class="still" aria-label="A frozen squeeze" on.close={@opened = none}>
-      <img file={shown.file} alt="“{shown.word}” between polarizing filters"/>
-      <div class="row">
-        <button class="primary" on.click={Files.download(shown.file)}>"Save as PNG"</button>
-        <button class="ghost" on.click={discard(shown)}>"Discard"</button>
-        <button class="end" on.click={@opened = none}>"Close"</button>
-      </div>
-    </dialog.Dialog>
-  }
+  if @opened is some(shown) { <Opened key={shown.id} still={shown}/> }
   <toasts.ToastList/>
+}
+
+type Contents = unread | missing | unreadable | ready(file: List<u8>)
+
+fn contents_of(still: Still) -> Contents {
+  table = still.table else return :missing
+  file = await Files.read_bytes(table) else return :unreadable
+  if engine.can_read(file) { :ready(file) } else { :unreadable }
+}
+
+// Reading a table takes only a moment, so a button waits for that, and doesn't start out disabled.
+view Opened(still: Still) {
+  var contents = Contents.unread
+
+  live excuse = match @contents {
+    :missing => "This picture was kept without its table, as all older ones were, so it can’t be thawed or printed."
+    :unreadable => "This picture’s table can’t be read, so it can’t be thawed or printed."
+    :unread | :ready(_) => ""
+  }
+
+  task read { @contents = await contents_of(still) }
+
+  fn thaw() {
+    await until @contents is not :unread
+    :ready(file) = @contents else return
+    @opened = none
+    studio.ask(:thaw(file))
+  }
+
+  <dialog.Dialog class="still" aria-label="A frozen squeeze" on.close={@opened = none}>
+    <img file={still.file} alt="“{still.word}” between polarizing filters"/>
+    <p class="excuse" role="status">{@excuse}</p>
+    <div class="row">
+      <button class="primary" on.click={Files.download(still.file)}>"Save as PNG"</button>
+      <button disabled={not @excuse.is_empty()} on.click={await thaw()}>"Thaw"</button>
+      <button class="ghost" on.click={discard(still)}>"Discard"</button>
+      <button class="end" on.click={@opened = none}>"Close"</button>
+    </div>
+  </dialog.Dialog>
 }

@@ -3,6 +3,7 @@ import test_tabs { BrowserTab, becomes_true, css, open_tab, wait }
 import ../light/polariscope { Color }
 import ./looking { canvas, color_at, open_unloaded, point_at, saved_picture }
 import ./png { Image }
+import ./working { thaw }
 
 with test_tabs
 
@@ -153,4 +154,46 @@ test "a picture that the browser won't keep comes with a warning, and can still 
   freeze_word(tab, "I")
   expect becomes_true(5s, () => tab.has_text(css(".toasts"), "save it before you leave"))
   expect saved_picture(tab, "Picture 1: I").width > 0
+}
+
+// What an older page stored for a picture, which had no table.
+const old_key = "stills/5b0e/1/I"
+
+// A page that has an older picture, and that picture's file.
+fn open_with_old_picture() -> (BrowserTab, List<u8>) {
+  tab = open_unloaded("I")
+  freeze_word(tab, "I")
+  _ = saved_picture(tab, "Picture 1: I")
+  discard_picture(tab, "Picture 1: I")
+  file = tab.downloads()[0].body
+  tab.store_file(old_key, file)
+  (tab, file)
+}
+
+test "a picture with no table, or a damaged one, says so and can still be saved and discarded" {
+  set_time_limit(120s)
+  (table, excuse) = each(
+    (none, "This picture was kept without its table, as all older ones were"),
+    (some("not a table"), "This picture’s table can’t be read"),
+  )
+
+  (tab, file) = open_with_old_picture()
+  tab.store_file(table_key("5b0e"), table.map(text => text.bytes))
+  tab.reload()
+  expect becomes_true(5s, () => thumbnails(tab) == ["Picture 1: I"])
+  freeze_word(tab, "O")
+  tab.click("Picture 1: I")
+  said = "{excuse}, so it can’t be thawed or printed."
+  expect becomes_true(5s, () => tab.texts(css(".excuse")) == [said])
+  expect tab.is_disabled("Thaw")
+  tab.click("Save as PNG")
+  expect tab.downloads()[1].body == file
+  tab.click("Discard")
+  wait(100ms)
+  expect tab.stored_file(old_key) is none and tab.stored_file(table_key("5b0e")) is none
+
+  // The new picture beside it is whole.
+  tab.type("Your word", "X")
+  thaw(tab, "Picture 2: O")
+  expect tab.value("Your word") == "O"
 }

@@ -20,6 +20,11 @@ fn turn_both(angle: Degrees) {
   @angles.turn_both(angle)
 }
 
+pub fn stop_at(filters: Filters) {
+  @is_spinning = false
+  @angles = filters
+}
+
 pub view FilterControls() {
   <section class="filters" aria-label="Filters">
     <h2>"Filters"</h2>

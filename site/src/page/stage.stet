@@ -1,13 +1,13 @@
 // The canvas, and the loop that keeps it moving.
 import browser
-import ../engine
+import ../engine { Controls, Engine }
 import ../lettering/word { longest_word }
 import ./album { Album }
 import ./draw { draw }
 import ./filter_controls
 import ./keys { Aim }
 import ./pointers { place_of }
-import ./studio
+import ./studio { Request }
 
 // Every pixel is worked out by the processor, so a very fine screen gets fewer than it has.
 const most_pixels = 1_600_000.0
@@ -21,17 +21,58 @@ fn animate(canvas: HTMLCanvasElement) {
   var drawn_with = (filter_controls.angles, 0, 0)
   var last_frame = await Window.next_frame()
   loop {
-    now = await Window.next_frame()
+    next = await next_frame_or_request()
+    (width, height) = fit(canvas)
+    aspect = F64(width) / F64(height)
+    for request in studio.take_requests() {
+      // No time passes, but the table takes on the load and the window that there are now.
+      _ = simulation.advance(studio.load, aspect, 0.0)
+      serve(request, edit simulation, pen)
+    }
+
+    now = next else continue
     seconds = min(now - last_frame, longest_frame_ms) / 1000.0
     last_frame = now
-    (width, height) = fit(canvas)
-    for command in studio.take_commands() { simulation.obey(command) }
-    has_moved = simulation.advance(studio.load, F64(width) / F64(height), seconds)
+    has_moved = simulation.advance(studio.load, aspect, seconds)
     if has_moved or drawn_with != (filter_controls.angles, width, height) {
-      draw(pen, simulation.frame(filter_controls.angles, width, height))
+      show(simulation, pen)
       drawn_with = (filter_controls.angles, width, height)
     }
   }
+}
+
+// Returns the frame's time. A request doesn't wait for one, since the controls might change first.
+fn next_frame_or_request() -> F64? {
+  await race(
+    () => some(await Window.next_frame()),
+    () => {
+      await until studio.has_requests
+      none
+    },
+  )
+}
+
+fn show(simulation: Engine, pen: CanvasRenderingContext2D) {
+  draw(pen, simulation.frame(filter_controls.angles, pen.canvas.width, pen.canvas.height))
+}
+
+fn serve(request: Request, edit simulation: Engine, pen: CanvasRenderingContext2D) {
+  match request {
+    :obey(command) => simulation.obey(command)
+    :freeze => {
+      // The picture has to be of this very table, which may have changed since the last frame.
+      show(simulation, pen)
+      album.add(pen.canvas, simulation.freeze(filter_controls.angles))
+    }
+    :thaw(file) => follow(simulation.thaw(file))
+  }
+}
+
+fn follow(brought_back: Controls?) {
+  controls = brought_back else return
+  pointers.cancel_all()
+  studio.follow(controls)
+  filter_controls.stop_at(controls.filters)
 }
 
 // Gives the canvas the right number of pixels for its size on the page, and returns that.

@@ -2,7 +2,7 @@
 import browser
 import ../bench/hands { Tool }
 import ../bench/rig { Percent, Rig }
-import ../engine { Command }
+import ../engine { Command, Controls }
 import ../lettering/typeface { Typeface }
 import ../lettering/word { Refusal, Word, no_word }
 
@@ -15,21 +15,39 @@ pub var load: Percent = 55
 // Why the text couldn't be cast.
 pub var refusal: Refusal? = none
 
-var commands: List<Command> = []
+// Only the canvas's loop can hold the engine, so the rest of the page leaves these for it.
+pub type Request = obey(Command) | freeze | thaw(file: List<u8>)
+
+var requests: List<Request> = []
+
+pub live has_requests = not @requests.is_empty()
 
 task cast_first_word { recast() }
 
-// Casts the word afresh. Refused text leaves the table bare, so that it never shows another word.
-pub fn recast() {
+// Refused text leaves the table bare, so that it never shows another word.
+fn read_word() -> Word {
   @refusal = none
 
   // Some keyboards send a letter and its accent as two characters.
-  word = Word.read(String.normalize(@text, :nfc)) catch why {
+  Word.read(String.normalize(@text, :nfc)) catch why {
     @refusal = why
     no_word
   }
+}
 
-  @commands = [:cast(word, @face, @rig)]
+// Casts the word afresh.
+pub fn recast() {
+  word = read_word()
+  send(:cast(@text, word, @face, @rig))
+}
+
+// Follows a table that has come back, without casting it again.
+pub fn follow(controls: Controls) {
+  @text = controls.text
+  @face = controls.face
+  @rig = controls.rig
+  @load = controls.load
+  _ = read_word()
 }
 
 pub fn set_text(typed: Str) {
@@ -53,6 +71,8 @@ pub fn set_load(percent: Percent) { @load = percent }
 
 pub fn set_tool(chosen: Tool) { @tool = chosen }
 
-pub fn send(take command: Command) { @commands.push(command) }
+pub fn send(take command: Command) { ask(:obey(command)) }
 
-pub fn take_commands() -> List<Command> { replace(edit @commands, []) }
+pub fn ask(take request: Request) { @requests.push(request) }
+
+pub fn take_requests() -> List<Request> { replace(edit @requests, []) }

@@ -32,6 +32,7 @@ pub type Body {
 }
   // The outline that's drawn and touched is always that of the triangles.
   claim @rim == @mesh.rim()
+
 pub Body is Bytes
 
 pub fn Body.new(take mesh: Mesh, grain: F64) -> Body {

@@ -23,6 +23,7 @@ pub type Element {
   slope_b: Point,
   slope_c: Point,
 }
+
 pub Element is Bytes
 
 pub fn Element.new(triangle: Triangle, nodes: [Point]) -> Element {

@@ -16,6 +16,7 @@ pub type Patch {
   lever: Point,  // From the middle to the spot.
   spread: F64,   // The mean of the offsets' squares.
 }
+
 pub Patch is Bytes
 
 // Where a patch's spot is now, and how it has been turned, as a vector whose length is 1.

@@ -1,0 +1,89 @@
+// Helps a page test to work on a word, and to see what became of it.
+import test_tabs { BrowserTab, becomes_true, css, wait }
+import ../bench/bench { Bench, ticks_per_second }
+import ../bench/rig { Percent, Rig }
+import ../lettering/typeface { Typeface }
+import ../lettering/word { Word }
+import ../plane/point { Point }
+import ../plane/rect { Rect }
+import ./looking { canvas, point_at }
+import ./png { Image }
+
+// Where each piece of a word is on the canvas, as shares of its width and height.
+pub type Layout { pieces: List<Rect> }
+
+// Casts a word under a load, and waits for it to take that up.
+pub fn set_up(tab: BrowserTab, text: Str, face: Typeface, rig: Rig, load: Percent) -> Layout {
+  tab.click(rig.label)
+  tab.type(rig.load_label, "{load}")
+  tab.click(face.label)
+  tab.type("Your word", text)
+  wait(if load > 0 { 2s } else { 100ms })
+  layout_of(tab, text, face, rig, load)
+}
+
+pub fn layout_of(tab: BrowserTab, text: Str, face: Typeface, rig: Rig, load: Percent) -> Layout {
+  box = tab.bounding_box(canvas())
+  var bench = Bench(Word.read(text), face, rig)
+  bench.adjust(load, box.width / box.height)
+  for _ in 0..if load > 0 { ticks_per_second } else { 0 } { bench.tick() }
+  sight = bench.in_sight()
+  places = bench.body.positions.map(point => {
+    Point((point.x - sight.left) / sight.width(), (point.y - sight.top) / sight.height())
+  })
+
+  Layout { pieces: bench.body.mesh.pieces().map(nodes => Rect.around(nodes.map(i => places[i]))) }
+}
+
+// The place that's these shares of the way across and down a piece.
+pub fn Layout.on(self, piece: Int, across: F64, down: F64) -> Point {
+  @pieces[piece].at(Point(across, down))
+}
+
+// Presses with a tool and moves it, but doesn't let go.
+pub fn start_drag(tab: BrowserTab, tool: Str, from: Point, to: Point) {
+  tab.click(tool)
+  point_at(tab, from.x, from.y)
+  tab.pointer_down()
+  point_at(tab, to.x, to.y)
+}
+
+pub fn drag(tab: BrowserTab, tool: Str, from: Point, to: Point) {
+  start_drag(tab, tool, from, to)
+  tab.pointer_up()
+}
+
+// Freezes by the key, so that a drag can go on, and waits until the picture has been kept.
+pub fn freeze(tab: BrowserTab) {
+  count = tab.count(css(".album button"))
+  tab.press_in(canvas(), "f")
+  expect becomes_true(5s, () => tab.count(css(".album button")) > count)
+  wait(100ms)
+}
+
+pub fn thaw(tab: BrowserTab, thumbnail: Str) {
+  expect becomes_true(5s, () => tab.is_visible(thumbnail))
+  tab.press_in(thumbnail, "enter")
+  tab.press_in("Thaw", "enter")
+  expect becomes_true(5s, () => tab.count(css("dialog")) == 0)
+  wait(20ms)
+}
+
+// The word, the typeface, the rig and the three sliders.
+pub fn controls(tab: BrowserTab) -> List<Text> {
+  chosen = tab.texts(css(":is(.word, [aria-label=Load]) [aria-pressed=true]"))
+  [tab.value("Your word")] + chosen + tab.texts(css(".reading"))
+}
+
+// How many pixels are plainly different. Rubber that's at rest still creeps by a hair.
+pub fn pixels_apart(one: Image, other: Image) -> Int {
+  expect (one.width, one.height) == (other.width, other.height)
+  var count = 0
+  for pixel, color in one.colors {
+    if (Int(color.green) - Int(other.colors[pixel].green)).abs() > 40 { count += 1 }
+  }
+
+  count
+}
+
+pub fn colored_pixels(image: Image) -> Int { image.colors.count(color => not color.is_gray()) }
