@@ -3,6 +3,7 @@ import ./bench/bench { Bench, ticks_per_second }
 import ./bench/frame { Frame, frame_of }
 import ./bench/frozen { FrozenTable, Table }
 import ./bench/hands { Tool }
+import ./bench/print { Print, print_of }
 import ./bench/rig { Percent, Rig }
 import ./lettering/typeface { Typeface }
 import ./lettering/typeset { cast_word }
@@ -111,4 +112,13 @@ export fn Engine.thaw(edit self, file: [u8]) -> Controls? {
   Controls { text: @text, face: @face, rig: @bench.rig, load: @bench.load, filters }
 }
 
-export fn can_read(file: [u8]) -> Bool { FrozenTable.unpacked(file) is not none }
+// Whether a frozen table has any rubber left, or none if its file can't be read.
+export fn has_rubber(file: [u8]) -> Bool? {
+  not (try FrozenTable.unpacked(file)).table.bench.body.positions.is_empty()
+}
+
+// Returns none if the file can't be read, or has no rubber.
+export fn print(file: [u8]) -> Print? {
+  frozen = try FrozenTable.unpacked(file)
+  print_of(frozen.table.bench.body, frozen.filters)
+}

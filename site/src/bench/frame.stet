@@ -4,6 +4,7 @@ import ../light/picture { Picture, is_plain, paint }
 import ../light/polariscope { Polariscope, Stress }
 import ../plane/point { Point, Segment }
 import ../plane/rect { Rect }
+import ../rubber/body { Body }
 import ./bench { Bench }
 import ./fitting { Fitting }
 
@@ -13,6 +14,7 @@ pub data Frame {
   backdrop: u8,
   picture: Picture,
   rim: List<Segment>,
+  hairline: F64,  // How wide the rim is drawn.
   fittings: List<Fitting>,
 }
 
@@ -24,8 +26,20 @@ pub fn frame_of(bench: Bench, filters: Filters, width: Size, height: Size) -> Fr
 
   claim if filters.are_crossed() { result.backdrop == 0 }
 
-  (in_sight, scope) = (bench.in_sight(), Polariscope(filters))
-  body = bench.body
+  var frame = bare_frame(bench.body, bench.in_sight(), filters, width, height)
+  frame.fittings = bench.fittings()
+  frame
+}
+
+// The rubber alone, with no apparatus or hands.
+pub fn bare_frame(
+  body: Body,
+  in_sight: Rect,
+  filters: Filters,
+  width: Size,
+  height: Size,
+) -> Frame {
+  scope = Polariscope(filters)
   scale = F64(width) / in_sight.width()
   points = body.positions.map(point => (point - Point(in_sight.left, in_sight.top)) * scale)
   stresses = body.stresses().map(stress => stress.leveled())
@@ -34,6 +48,7 @@ pub fn frame_of(bench: Bench, filters: Filters, width: Size, height: Size) -> Fr
     backdrop: scope.backdrop.green,
     picture: paint(body.mesh.triangles, points, stresses, scope, width, height),
     rim: body.rim.map(edge => edge.segment(body.positions)),
-    fittings: bench.fittings(),
+    hairline: max(0.004, 1.3 / scale),
+    fittings: [],
   }
 }

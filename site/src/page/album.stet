@@ -5,6 +5,7 @@ import page
 import widgets/dialog
 import widgets/toasts
 import ../engine
+import ./draw { png_of }
 import ./studio
 
 // Two tabs can give out the same number, so it's the id that tells pictures apart. Older pictures
@@ -126,12 +127,12 @@ pub view Album() {
   <toasts.ToastList/>
 }
 
-type Contents = unread | missing | unreadable | ready(file: List<u8>)
+type Contents = unread | missing | unreadable | ready(file: List<u8>, has_rubber: Bool)
 
 fn contents_of(still: Still) -> Contents {
   table = still.table else return :missing
   file = await Files.read_bytes(table) else return :unreadable
-  if engine.can_read(file) { :ready(file) } else { :unreadable }
+  :ready(file, engine.has_rubber(file) else return :unreadable)
 }
 
 // Reading a table takes only a moment, so a button waits for that, and doesn't start out disabled.
@@ -141,16 +142,27 @@ view Opened(still: Still) {
   live excuse = match @contents {
     :missing => "This picture was kept without its table, as all older ones were, so it can’t be thawed or printed."
     :unreadable => "This picture’s table can’t be read, so it can’t be thawed or printed."
-    :unread | :ready(_) => ""
+    :unread | :ready(_, _) => ""
   }
 
   task read { @contents = await contents_of(still) }
 
   fn thaw() {
     await until @contents is not :unread
-    :ready(file) = @contents else return
+    :ready(file, _) = @contents else return
     @opened = none
     studio.ask(:thaw(file))
+  }
+
+  fn save_letters() {
+    await until @contents is not :unread
+    :ready(file, _) = @contents else return
+    print = engine.print(file) else return
+    if await png_of(print) is some(png) {
+      Files.download(File([png], "rainbow-letters-{still.number}-print.png", type: "image/png"))
+    } else {
+      toasts.show("This browser wouldn’t make the print.", kind: :error)
+    }
   }
 
   <dialog.Dialog class="still" aria-label="A frozen squeeze" on.close={@opened = none}>
@@ -158,6 +170,12 @@ view Opened(still: Still) {
     <p class="excuse" role="status">{@excuse}</p>
     <div class="row">
       <button class="primary" on.click={Files.download(still.file)}>"Save as PNG"</button>
+      <button
+        disabled={not @excuse.is_empty() or @contents is :ready(_, false)}
+        on.click={await save_letters()}
+      >
+        "Save letters only"
+      </button>
       <button disabled={not @excuse.is_empty()} on.click={await thaw()}>"Thaw"</button>
       <button class="ghost" on.click={discard(still)}>"Discard"</button>
       <button class="end" on.click={@opened = none}>"Close"</button>

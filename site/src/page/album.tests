@@ -3,7 +3,7 @@ import test_tabs { BrowserTab, becomes_true, css, open_tab, wait }
 import ../light/polariscope { Color }
 import ./looking { canvas, color_at, open_unloaded, point_at, saved_picture }
 import ./png { Image }
-import ./working { thaw }
+import ./working { saved_print, thaw }
 
 with test_tabs
 
@@ -185,7 +185,7 @@ test "a picture with no table, or a damaged one, says so and can still be saved 
   tab.click("Picture 1: I")
   said = "{excuse}, so it can’t be thawed or printed."
   expect becomes_true(5s, () => tab.texts(css(".excuse")) == [said])
-  expect tab.is_disabled("Thaw")
+  expect tab.is_disabled("Thaw") and tab.is_disabled("Save letters only")
   tab.click("Save as PNG")
   expect tab.downloads()[1].body == file
   tab.click("Discard")
@@ -193,6 +193,7 @@ test "a picture with no table, or a damaged one, says so and can still be saved 
   expect tab.stored_file(old_key) is none and tab.stored_file(table_key("5b0e")) is none
 
   // The new picture beside it is whole.
+  expect saved_print(tab, "Picture 2: O").name == "rainbow-letters-2-print.png"
   tab.type("Your word", "X")
   thaw(tab, "Picture 2: O")
   expect tab.value("Your word") == "O"

@@ -10,7 +10,7 @@ import ../light/polariscope { Color, Polariscope, Stress, black }
 import ../plane/point { Point, Segment }
 import ../plane/rect { Rect }
 import ./looking { canvas, open_unloaded, photograph }
-import ./png { Image }
+import ./png { Image, difference }
 
 with test_tabs
 
@@ -107,11 +107,6 @@ test "the whole of an unloaded word is as dark as the table, before a load and a
   tab.type("Turn front", "60")
   wait(100ms)
   expect Scene(tab, "Wyé8", face, rig, 0).lit_pixels(Color { red: 137, green: 137, blue: 137 }) == 0
-}
-
-fn difference(one: Color, other: Color) -> Int {
-  parts = [(one.red, other.red), (one.green, other.green), (one.blue, other.blue)]
-  parts.map(((a, b)) => (Int(a) - Int(b)).abs()).max() else 0
 }
 
 test "a loaded word has the colors of its stresses, and nothing else has any" {

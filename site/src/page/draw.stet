@@ -4,6 +4,7 @@ import math { tau }
 import ../bench/fitting { Fitting }
 import ../bench/frame { Frame }
 import ../bench/hand { finger_radius }
+import ../bench/print { Print }
 import ../light/contrast { gray_to_show }
 import ../light/picture { Picture }
 import ../plane/point { Point, Segment }
@@ -24,8 +25,23 @@ pub fn draw(pen: CanvasRenderingContext2D, frame: Frame) {
   pen.translate(-frame.in_sight.left, -frame.in_sight.top)
 
   // A cut edge scatters a little light, which is how a dark letter can be found.
-  draw_lines(pen, frame.rim, max(0.004, 1.3 / scale), gray(gray_to_show(112, frame.backdrop)))
+  draw_lines(pen, frame.rim, frame.hairline, gray(gray_to_show(112, frame.backdrop)))
   for fitting in frame.fittings { draw_fitting(pen, fitting, frame.in_sight, frame.backdrop) }
+}
+
+// Returns none if the browser won't draw so large a picture.
+pub fn png_of(print: Print) -> Blob? {
+  canvas = document.create_element("canvas")
+  canvas.width = print.width
+  canvas.height = print.height
+
+  // That option keeps it off the GPU, so that its pixels don't depend on what the GPU is doing.
+  pen = try canvas.get_context("2d", alpha: false, will_read_frequently: true)
+
+  // At this size, the hairline's strokes would show nicks where they meet.
+  pen.line_cap = :round
+  draw(pen, print.frame)
+  await canvas.blob("image/png")
 }
 
 fn draw_picture(pen: Pen, picture: Picture) {

@@ -5,6 +5,11 @@ pub data Image { width: Int, height: Int, colors: List<Color> }
 
 pub fn Image.at(self, x: Int, y: Int) -> Color { @colors[y * @width + x] }
 
+pub fn difference(one: Color, other: Color) -> Int {
+  parts = [(one.red, other.red), (one.green, other.green), (one.blue, other.blue)]
+  parts.map(((a, b)) => (Int(a) - Int(b)).abs()).max() else 0
+}
+
 pub fn read_png(file: [u8]) -> Image {
   if not file[1..].starts_with("PNG") { panic("that isn't a PNG") }
   (width, height) = (number_at(file, 16), number_at(file, 20))

@@ -1,5 +1,5 @@
 // Helps a page test to work on a word, and to see what became of it.
-import test_tabs { BrowserTab, becomes_true, css, wait }
+import test_tabs { BrowserTab, TestFile, becomes_true, css, wait }
 import ../bench/bench { Bench, ticks_per_second }
 import ../bench/rig { Percent, Rig }
 import ../lettering/typeface { Typeface }
@@ -67,6 +67,16 @@ pub fn thaw(tab: BrowserTab, thumbnail: Str) {
   tab.press_in("Thaw", "enter")
   expect becomes_true(5s, () => tab.count(css("dialog")) == 0)
   wait(20ms)
+}
+
+pub fn saved_print(tab: BrowserTab, thumbnail: Str) -> TestFile {
+  count = tab.downloads().size
+  expect becomes_true(5s, () => tab.is_visible(thumbnail))
+  tab.press_in(thumbnail, "enter")
+  tab.press_in("Save letters only", "enter")
+  expect becomes_true(10s, () => tab.downloads().size > count)
+  tab.press_in("Close", "enter")
+  tab.downloads()[count]
 }
 
 // The word, the typeface, the rig and the three sliders.
