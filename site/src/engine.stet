@@ -5,6 +5,7 @@ import ./bench/frozen { FrozenTable, Table }
 import ./bench/hands { Tool }
 import ./bench/print { Print, print_of }
 import ./bench/rig { Percent, Rig }
+import ./bench/steps { Comeback, Steps }
 import ./lettering/typeface { Typeface }
 import ./lettering/typeset { cast_word }
 import ./lettering/word { Word, no_word }
@@ -18,12 +19,21 @@ pub unique type Engine {
   text: Text = "",
   face: Typeface = :sans,
   ticks_due: F64 = 0.0,
+  steps: Steps = Steps(),
+
+  // For each pointer that's putting a clamp on, the table as it was at the press. It's forgotten if
+  // another step comes first, since undoing the clamp mustn't undo that too.
+  before_clamps: Map<Int, Table> = Map(),
 }
 
-// Something that the player has done since the last frame. A place is given as shares of the way
-// across and down the canvas.
+// `word` is what the text was read as, which is nothing if it was refused.
+pub data Order { text: Text, word: Word, face: Typeface, rig: Rig }
+
+// Something that the player has done. A place is given as shares of the way
+// across and down the canvas. A cast isn't a step if it's the page's first, or if it carries on a
+// run of typing.
 pub type Command =
-  | cast(text: Text, word: Word, face: Typeface, rig: Rig)
+  | cast(order: Order, is_step: Bool)
   | set_rig(Rig)
   | flick
   | press(pointer: Int, tool: Tool, place: Point)
@@ -36,7 +46,7 @@ export fn start() -> Engine { Engine { bench: Bench(no_word, :sans, :vise) } }
 export fn Engine.obey(edit self, command: Command) {
   // The rubber is the word that was cast, joined as it was cast, until scissors are lifted.
   claim match command {
-    :cast(_, word, face, _) => identical(@bench.body.mesh, cast_word(word, face).mesh)
+    :cast(order, _) => identical(@bench.body.mesh, cast_word(order.word, order.face).mesh)
     :lift(pointer) if (old @bench).has_scissors(pointer) => true
     else => identical(@bench.body.mesh, old @bench.body.mesh)
   }
@@ -50,16 +60,49 @@ export fn Engine.obey(edit self, command: Command) {
   }
 
   match command {
-    :cast(text, word, face, rig) => @lay_out(Table { text, face, bench: Bench(word, face, rig) })
-    :set_rig(rig) => @bench.set_rig(rig)
+    :cast(order, is_step) => {
+      if is_step { @add_step(@table()) }
+      bench = Bench(order.word, order.face, order.rig)
+      @lay_out(Table { text: order.text, face: order.face, bench })
+    }
+    :set_rig(rig) => {
+      @add_step(@table())
+      @bench.set_rig(rig)
+    }
     :flick => @bench.flick()
-    :press(pointer, tool, place) => @bench.press(pointer, tool, @bench.in_sight().at(place))
+    :press(pointer, tool, place) => @press(pointer, tool, @bench.in_sight().at(place))
     :move(pointer, place) => @bench.move(pointer, @bench.in_sight().at(place))
-    :lift(pointer) => @bench.lift(pointer)
-    :cancel(pointer) => @bench.cancel(pointer)
+    :lift(pointer) => @lift(pointer)
+    :cancel(pointer) => {
+      _ = @before_clamps.swap_remove(pointer)
+      @bench.cancel(pointer)
+    }
   }
 
   @bench.wake()
+}
+
+// A press takes a clamp off, but one that's being put on may still be given up.
+fn Engine.press(edit self, pointer: Int, tool: Tool, place: Point) {
+  _ = @before_clamps.swap_remove(pointer)
+  before = @table()
+  @bench.press(pointer, tool, place)
+  if @bench.is_reworked_since(before.bench) {
+    @add_step(before)
+  } else if tool == :clamp {
+    @before_clamps[pointer] = before
+  }
+}
+
+fn Engine.lift(edit self, pointer: Int) {
+  before = @before_clamps.swap_remove(pointer) else @table()
+  @bench.lift(pointer)
+  if @bench.is_reworked_since(before.bench) { @add_step(before) }
+}
+
+fn Engine.add_step(edit self, take before: Table) {
+  @steps.add(before)
+  @before_clamps.clear()
 }
 
 // Lets time pass, and returns whether anything moved.
@@ -92,24 +135,45 @@ fn Engine.lay_out(edit self, take table: Table) {
   @text = text
   @face = face
   @bench = bench
+  @before_clamps.clear()
 }
 
-// What the controls have to read, once a table has come back.
-pub data Controls { text: Text, face: Typeface, rig: Rig, load: Percent, filters: Filters }
+// What the controls have to read, once a table has come back. If there are no filters, they're to
+// be left alone.
+pub data Controls { text: Text, face: Typeface, rig: Rig, load: Percent, filters: Filters? }
+
+// Whichever pointers were down then, or are now, none of them holds anything afterward.
+fn Engine.bring_back(edit self, take comeback: Comeback) -> Controls {
+  Comeback { table, filters } = take comeback
+  @lay_out(table)
+  @bench.cancel_all()
+  @bench.wake()
+  Controls { text: @text, face: @face, rig: @bench.rig, load: @bench.load, filters }
+}
 
 // Returns the file to keep with a picture.
 export fn Engine.freeze(self, filters: Filters) -> List<u8> {
   FrozenTable { table: @table(), filters }.packed()
 }
 
-// Returns none, and does nothing, if the file can't be read.
-export fn Engine.thaw(edit self, file: [u8]) -> Controls? {
-  FrozenTable { table, filters } = take try FrozenTable.unpacked(file)
-  @lay_out(table)
-  @bench.clamp_pinches()
-  @bench.cancel_all()
-  @bench.wake()
-  Controls { text: @text, face: @face, rig: @bench.rig, load: @bench.load, filters }
+// Returns none, and does nothing, if the file can't be read. Here and below, `filters` are the
+// angles that there are now.
+export fn Engine.thaw(edit self, file: [u8], filters: Filters) -> Controls? {
+  var frozen = try FrozenTable.unpacked(file)
+  frozen.table.bench.clamp_pinches()
+  @steps.add(@table(), filters)
+  @bring_back(Comeback { table: frozen.table, filters: frozen.filters })
+}
+
+export fn Engine.can_undo(self) -> Bool { @steps.can_undo() }
+export fn Engine.can_redo(self) -> Bool { @steps.can_redo() }
+
+export fn Engine.undo(edit self, filters: Filters) -> Controls? {
+  @bring_back(try @steps.undo(@table(), filters))
+}
+
+export fn Engine.redo(edit self, filters: Filters) -> Controls? {
+  @bring_back(try @steps.redo(@table(), filters))
 }
 
 // Whether a frozen table has any rubber left, or none if its file can't be read.

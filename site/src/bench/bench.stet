@@ -153,6 +153,13 @@ fn Bench.snip(edit self, blade: Blade) {
   @body = cut
 }
 
+// Whether anything has been cut, or a clamp put on or taken off, since an earlier state.
+pub fn Bench.is_reworked_since(self, before: Bench) -> Bool {
+  @body.mesh != before.body.mesh
+    or @mounts.size != before.mounts.size
+    or @hands.clamp_count() != before.hands.clamp_count()
+}
+
 // Knocks the top of the word one way and its foot the other.
 pub fn Bench.flick(edit self) {
   (bounds, speed) = (@word_bounds, top_speed * @body.grain)

@@ -92,6 +92,8 @@ pub fn Hands.lift(edit self, pointer: Int) {
 // Ends a gesture as if it had never begun.
 pub fn Hands.cancel(edit self, pointer: Int) { @all.retain(hand => hand.pointer != pointer) }
 
+pub fn Hands.clamp_count(self) -> Int { @all.count(hand => hand.pointer is none) }
+
 // Turns each pinch that's being held into a clamp.
 pub fn Hands.clamp_pinches(edit self) {
   for edit hand in @all {

@@ -64,7 +64,7 @@ fn serve(request: Request, edit simulation: Engine, pen: CanvasRenderingContext2
       show(simulation, pen)
       album.add(pen.canvas, simulation.freeze(filter_controls.angles))
     }
-    :thaw(file) => follow(simulation.thaw(file))
+    :thaw(file) => follow(simulation.thaw(file, filter_controls.angles))
   }
 }
 
@@ -72,7 +72,7 @@ fn follow(brought_back: Controls?) {
   controls = brought_back else return
   pointers.cancel_all()
   studio.follow(controls)
-  filter_controls.stop_at(controls.filters)
+  if controls.filters is some(filters) { filter_controls.stop_at(filters) }
 }
 
 // Gives the canvas the right number of pixels for its size on the page, and returns that.

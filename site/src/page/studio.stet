@@ -2,7 +2,7 @@
 import browser
 import ../bench/hands { Tool }
 import ../bench/rig { Percent, Rig }
-import ../engine { Command, Controls }
+import ../engine { Command, Controls, Order }
 import ../lettering/typeface { Typeface }
 import ../lettering/word { Refusal, Word, no_word }
 
@@ -38,7 +38,7 @@ fn read_word() -> Word {
 // Casts the word afresh.
 pub fn recast() {
   word = read_word()
-  send(:cast(@text, word, @face, @rig))
+  send(:cast(Order { text: @text, word, face: @face, rig: @rig }, true))
 }
 
 // Follows a table that has come back, without casting it again.
