@@ -2,19 +2,24 @@ import site
 import ./page/album { FreezeButton }
 import ./page/controls { LoadControls, ToolControls, WordControls }
 import ./page/filter_controls { FilterControls }
+import ./page/shortcuts { is_freeze_key, is_undo_key }
 import ./page/stage { Stage }
+import ./page/studio
 
 const config = site.Config { base: "./", wasm: ["site/src/engine"] }
 
-// A Greek or Cyrillic layout has no F, so there it's the key that's in F's place.
-fn is_freeze_key(event: KeyEvent) -> Bool {
-  is_plain = not (event.in_text_field or event.ctrl or event.meta or event.alt or event.repeat)
-  is_in_place = event.code == "KeyF" and event.key.bytes.any(byte => byte >= 128)
-  is_plain and (event.key == "f" or event.key == "F" or is_in_place)
+fn obey_shortcut(event: KeyEvent) {
+  if is_freeze_key(event) { album.freeze() }
+  if not is_undo_key(event) { return }
+
+  // The browser's own undo would edit the word, and so recast it.
+  event.prevent_default()
+  if album.is_open { return }
+  if event.shift { studio.redo() } else { studio.undo() }
 }
 
 view Page() {
-  <main class="dark" on.keydown={if is_freeze_key(event) { album.freeze() }}>
+  <main class="dark" on.keydown={obey_shortcut(event)}>
     <header>
       <hgroup>
         <h1>"Letters Full of Rainbows"</h1>

@@ -1,6 +1,7 @@
 import test_tabs { css, open_tab, wait }
 import ./lettering/alphabet
 import ./page/looking { canvas, is_dark, is_vivid, open_unloaded, scan }
+import ./page/working { freeze }
 
 with test_tabs
 
@@ -119,4 +120,30 @@ test "every layout has one F key, which only freezes when it's pressed by itself
     expect not is_freeze_key(KeyEvent { key, code: "KeyF", in_text_field: true })
     expect not is_freeze_key(KeyEvent { key, code: "KeyF", ctrl: true })
   }
+}
+
+test "every layout has one Z key, which undoes with Ctrl or Cmd but not with AltGr" {
+  for character in alphabet.characters {
+    (key, is_latin) = ("{character}", Int(character) < 128)
+    is_z = key == "z" or key == "Z"
+    in_place = KeyEvent { key, code: "KeyZ" }
+    expect (key, is_undo_key(KeyEvent { ..in_place, ctrl: true })) == (key, is_z or not is_latin)
+    expect (key, is_undo_key(KeyEvent { key, code: "KeyY", meta: true })) == (key, is_z)
+    expect not is_undo_key(in_place)
+    expect not is_undo_key(KeyEvent { ..in_place, ctrl: true, alt: true })
+  }
+}
+
+test "Undo, Redo and an opened picture's buttons all fit a phone" {
+  tab = open_unloaded("I")
+  tab.resize(each(320, 390), 800)
+  width = tab.bounding_box(css("html")).width
+  freeze(tab)
+  tab.click("Picture 1: I")
+  wait(500ms)
+  for box in tab.bounding_boxes(css(".controls button, dialog button")) {
+    expect box.x >= 0.0 and box.x + box.width <= width
+  }
+
+  expect not tab.overflows_horizontally(css("html, dialog"))
 }

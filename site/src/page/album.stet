@@ -6,6 +6,7 @@ import widgets/dialog
 import widgets/toasts
 import ../engine
 import ./draw { png_of }
+import ./shortcuts { is_undo_key }
 import ./studio
 
 // Two tabs can give out the same number, so it's the id that tells pictures apart. Older pictures
@@ -34,6 +35,8 @@ fn Still.from_storage(key: Str, kept: Map<Text, File>) -> Still? {
 var stills: List<Still> = []
 var last_number = 0
 var opened: Still? = none
+
+pub live is_open = @opened is not none
 
 live has_letters = studio.refusal is none and not studio.text.is_blank()
 
@@ -90,6 +93,11 @@ pub action add(canvas: HTMLCanvasElement, take table_bytes: List<u8>) {
   }
 }
 
+fn open(take still: Still) {
+  studio.end_typing()
+  @opened = still
+}
+
 action discard(still: Still) {
   overlap if running
 
@@ -114,11 +122,7 @@ pub view FreezeButton() {
 pub view Album() {
   <div class="album">
     for still in @stills {
-      <button
-        class="plain"
-        aria-label="Picture {still.number}: {still.word}"
-        on.click={@opened = still}
-      >
+      <button class="plain" aria-label="Picture {still.number}: {still.word}" on.click={open(still)}>
         <img file={still.file} alt=""/>
       </button>
     }
@@ -165,7 +169,13 @@ view Opened(still: Still) {
     }
   }
 
-  <dialog.Dialog class="still" aria-label="A frozen squeeze" on.close={@opened = none}>
+  // The browser's own undo would reach the word box, even behind a dialog, and recast the word.
+  <dialog.Dialog
+    class="still"
+    aria-label="A frozen squeeze"
+    on.close={@opened = none}
+    on.keydown={if is_undo_key(event) { event.prevent_default() }}
+  >
     <img file={still.file} alt="“{still.word}” between polarizing filters"/>
     <p class="excuse" role="status">{@excuse}</p>
     <div class="row">

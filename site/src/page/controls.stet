@@ -74,6 +74,24 @@ pub view ToolControls() {
         <Icon name={icons.rotate_ccw}/>"Recast"
       </button>
     </div>
+    <div class="row">
+      <button
+        class="ghost"
+        aria-keyshortcuts="Control+Z Meta+Z"
+        disabled={not studio.can_undo}
+        on.click={studio.undo()}
+      >
+        <Icon name={icons.undo_2}/>"Undo"
+      </button>
+      <button
+        class="ghost"
+        aria-keyshortcuts="Control+Shift+Z Meta+Shift+Z"
+        disabled={not studio.can_redo}
+        on.click={studio.redo()}
+      >
+        <Icon name={icons.redo_2}/>"Redo"
+      </button>
+    </div>
     <p class="hint">{hint_for(studio.tool)}</p>
   </section>
 }

@@ -2,6 +2,7 @@
 import icons { Icon }
 import ../light/filters { Degrees, Filters }
 import ../light/polariscope { Polariscope }
+import ./studio
 
 pub var angles = Filters {}
 var is_spinning = false
@@ -15,9 +16,19 @@ task spin {
   }
 }
 
+fn set_spinning(is_on: Bool) {
+  studio.end_typing()
+  @is_spinning = is_on
+}
+
 fn turn_both(angle: Degrees) {
-  @is_spinning = false
+  set_spinning(false)
   @angles.turn_both(angle)
+}
+
+fn set_twist(twist: Degrees) {
+  studio.end_typing()
+  @angles.set_twist(twist)
 }
 
 pub fn stop_at(filters: Filters) {
@@ -30,19 +41,15 @@ pub view FilterControls() {
     <h2>"Filters"</h2>
     <div class="row">
       <div class="segmented">
-        <button aria-pressed={@angles.are_crossed()} on.click={@angles.set_twist(90)}>
-          "Crossed"
-        </button>
-        <button aria-pressed={@angles.twist() == 0} on.click={@angles.set_twist(0)}>
-          "Parallel"
-        </button>
+        <button aria-pressed={@angles.are_crossed()} on.click={set_twist(90)}>"Crossed"</button>
+        <button aria-pressed={@angles.twist() == 0} on.click={set_twist(0)}>"Parallel"</button>
       </div>
-      <button class="ghost" aria-pressed={@is_spinning} on.click={@is_spinning = not @is_spinning}>
+      <button class="ghost" aria-pressed={@is_spinning} on.click={set_spinning(not @is_spinning)}>
         <Icon name={icons.rotate_cw}/>"Spin"
       </button>
     </div>
     <AngleSlider label="Turn both" angle={@angles.back} on.turn={turn_both(value)}/>
-    <AngleSlider label="Turn front" angle={@angles.twist()} on.turn={@angles.set_twist(value)}/>
+    <AngleSlider label="Turn front" angle={@angles.twist()} on.turn={set_twist(value)}/>
     <Discs/>
   </section>
 }

@@ -3,6 +3,7 @@ import browser
 import ../plane/point { Point }
 import ../plane/rect { Rect }
 import ./pointers
+import ./studio
 
 // No browser gives a pointer this id.
 const pointer = -2
@@ -28,6 +29,7 @@ pub fn obey(event: KeyEvent) {
   }
 
   event.prevent_default()
+  studio.end_typing()
 }
 
 fn move(right: F64, down: F64) {

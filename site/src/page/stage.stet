@@ -65,7 +65,11 @@ fn serve(request: Request, edit simulation: Engine, pen: CanvasRenderingContext2
       album.add(pen.canvas, simulation.freeze(filter_controls.angles))
     }
     :thaw(file) => follow(simulation.thaw(file, filter_controls.angles))
+    :undo => follow(simulation.undo(filter_controls.angles))
+    :redo => follow(simulation.redo(filter_controls.angles))
   }
+
+  studio.follow_steps(simulation.can_undo(), simulation.can_redo())
 }
 
 fn follow(brought_back: Controls?) {

@@ -16,13 +16,19 @@ pub var load: Percent = 55
 pub var refusal: Refusal? = none
 
 // Only the canvas's loop can hold the engine, so the rest of the page leaves these for it.
-pub type Request = obey(Command) | freeze | thaw(file: List<u8>)
+pub type Request = obey(Command) | freeze | thaw(file: List<u8>) | undo | redo
 
 var requests: List<Request> = []
 
 pub live has_requests = not @requests.is_empty()
 
-task cast_first_word { recast() }
+pub var can_undo = false
+pub var can_redo = false
+
+// Whether the word box is the last thing that was used.
+var is_typing = false
+
+task cast_first_word { cast(false) }
 
 // Refused text leaves the table bare, so that it never shows another word.
 fn read_word() -> Word {
@@ -35,11 +41,13 @@ fn read_word() -> Word {
   }
 }
 
-// Casts the word afresh.
-pub fn recast() {
+fn cast(is_step: Bool) {
   word = read_word()
-  send(:cast(Order { text: @text, word, face: @face, rig: @rig }, true))
+  send(:cast(Order { text: @text, word, face: @face, rig: @rig }, is_step))
 }
+
+// Casts the word afresh.
+pub fn recast() { cast(true) }
 
 // Follows a table that has come back, without casting it again.
 pub fn follow(controls: Controls) {
@@ -50,29 +58,58 @@ pub fn follow(controls: Controls) {
   _ = read_word()
 }
 
-pub fn set_text(typed: Str) {
-  @text = typed
-  recast()
+pub fn follow_steps(can_undo: Bool, can_redo: Bool) {
+  @can_undo = can_undo
+  @can_redo = can_redo
 }
 
+// A run of typing is one step.
+pub fn set_text(typed: Str) {
+  @text = typed
+  cast(not @is_typing)
+  @is_typing = true
+}
+
+// Everything else that the player can use has to call this, or make a request.
+pub fn end_typing() { @is_typing = false }
+
 pub fn set_face(chosen: Typeface) {
+  end_typing()
   if chosen == @face { return }
   @face = chosen
   recast()
 }
 
 pub fn set_rig(chosen: Rig) {
+  end_typing()
   if chosen == @rig { return }
   @rig = chosen
   send(:set_rig(chosen))
 }
 
-pub fn set_load(percent: Percent) { @load = percent }
+pub fn set_load(percent: Percent) {
+  end_typing()
+  @load = percent
+}
 
-pub fn set_tool(chosen: Tool) { @tool = chosen }
+pub fn set_tool(chosen: Tool) {
+  end_typing()
+  @tool = chosen
+}
+
+pub fn undo() {
+  if @can_undo { ask(:undo) }
+}
+
+pub fn redo() {
+  if @can_redo { ask(:redo) }
+}
 
 pub fn send(take command: Command) { ask(:obey(command)) }
 
-pub fn ask(take request: Request) { @requests.push(request) }
+pub fn ask(take request: Request) {
+  end_typing()
+  @requests.push(request)
+}
 
 pub fn take_requests() -> List<Request> { replace(edit @requests, []) }
