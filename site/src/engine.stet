@@ -12,8 +12,8 @@ import ./lettering/word { Word, no_word }
 import ./light/filters { Filters }
 import ./plane/point { Point }
 
-// Being unique, this stays in the Wasm's memory, and the page holds a handle to it.
-// The text and typeface are those that the bench's rubber was cast from.
+// Being unique, this stays in the Wasm's memory, and the page holds a handle to it. The text and
+// typeface are those that the bench's rubber was cast from.
 pub unique type Engine {
   bench: Bench,
   text: Text = "",
@@ -29,9 +29,8 @@ pub unique type Engine {
 // `word` is what the text was read as, which is nothing if it was refused.
 pub data Order { text: Text, word: Word, face: Typeface, rig: Rig }
 
-// Something that the player has done. A place is given as shares of the way
-// across and down the canvas. A cast isn't a step if it's the page's first, or if it carries on a
-// run of typing.
+// Something that the player has done. A place is given as shares of the way across and down the
+// canvas. A cast isn't a step if it's the page's first, or if it carries on a run of typing.
 pub type Command =
   | cast(order: Order, is_step: Bool)
   | set_rig(Rig)
@@ -49,6 +48,19 @@ export fn Engine.obey(edit self, command: Command) {
     :cast(order, _) => identical(@bench.body.mesh, cast_word(order.word, order.face).mesh)
     :lift(pointer) if (old @bench).has_scissors(pointer) => true
     else => identical(@bench.body.mesh, old @bench.body.mesh)
+  }
+
+  // The text and typeface change along with the rubber, and never by themselves.
+  claim match command {
+    :cast(order, _) => @text == order.text and @face == order.face
+    else => @text == old @text and @face == old @face
+  }
+
+  // What a recast or a change of rig sweeps away is kept for Undo. Moving or flicking is no step.
+  claim match command {
+    :cast(_, true) | :set_rig(_) => identical(@steps, (old @steps).after_step(old @table(), none))
+    :press(_, _, _) | :lift(_) => true
+    else => identical(@steps, old @steps)
   }
 
   // A pointer only holds scissors from when it presses with them until it's lifted.
@@ -84,6 +96,12 @@ export fn Engine.obey(edit self, command: Command) {
 
 // A press takes a clamp off, but one that's being put on may still be given up.
 fn Engine.press(edit self, pointer: Int, tool: Tool, place: Point) {
+  claim every other: Int {
+    if @bench.has_scissors(other) and not (old @bench).has_scissors(other) {
+      other == pointer and tool == :snip
+    }
+  }
+
   _ = @before_clamps.swap_remove(pointer)
   before = @table()
   @bench.press(pointer, tool, place)
@@ -142,6 +160,17 @@ fn Engine.lay_out(edit self, take table: Table) {
 // be left alone.
 pub data Controls { text: Text, face: Typeface, rig: Rig, load: Percent, filters: Filters? }
 
+// Whether this table is the one that's out, with no pointer down on it and the controls to match.
+spec fn Engine.has_back(self, comeback: Comeback, controls: Controls?) -> Bool {
+  Table { text, face, bench } = comeback.table
+  @text == text
+    and @face == face
+    and @bench.is_same_but_for_hands(bench)
+    and @bench.is_let_go()
+    and controls
+      == Controls { text, face, rig: bench.rig, load: bench.load, filters: comeback.filters }
+}
+
 // Whichever pointers were down then, or are now, none of them holds anything afterward.
 fn Engine.bring_back(edit self, take comeback: Comeback) -> Controls {
   Comeback { table, filters } = take comeback
@@ -153,12 +182,32 @@ fn Engine.bring_back(edit self, take comeback: Comeback) -> Controls {
 
 // Returns the file to keep with a picture.
 export fn Engine.freeze(self, filters: Filters) -> List<u8> {
+  claim FrozenTable.unpacked(result) is some(frozen)
+    and frozen.table.text == @text
+    and frozen.table.face == @face
+    and identical(frozen.table.bench, @bench)
+    and frozen.filters == filters
+
   FrozenTable { table: @table(), filters }.packed()
 }
 
 // Returns none, and does nothing, if the file can't be read. Here and below, `filters` are the
 // angles that there are now.
 export fn Engine.thaw(edit self, file: [u8], filters: Filters) -> Controls? {
+  claim match FrozenTable.unpacked(file) {
+    some(kept) => @has_back(Comeback { table: kept.table, filters: kept.filters }, result)
+    none => result is none and identical(@table(), old @table())
+  }
+
+  claim if result is not none {
+    identical(@steps, (old @steps).after_step(old @table(), filters))
+  }
+
+  // Each pinch or clamp still has its hold, and there are no others.
+  claim if FrozenTable.unpacked(file) is some(kept) {
+    identical(@bench.holds(), kept.table.bench.holds())
+  }
+
   var frozen = try FrozenTable.unpacked(file)
   frozen.table.bench.clamp_pinches()
   @steps.add(@table(), filters)
@@ -169,10 +218,20 @@ export fn Engine.can_undo(self) -> Bool { @steps.can_undo() }
 export fn Engine.can_redo(self) -> Bool { @steps.can_redo() }
 
 export fn Engine.undo(edit self, filters: Filters) -> Controls? {
+  claim match (old @steps).answer_to_undo(old @table(), filters) {
+    some(comeback) => @has_back(comeback, result)
+    none => result is none and identical(@table(), old @table())
+  }
+
   @bring_back(try @steps.undo(@table(), filters))
 }
 
 export fn Engine.redo(edit self, filters: Filters) -> Controls? {
+  claim match (old @steps).answer_to_redo(old @table(), filters) {
+    some(comeback) => @has_back(comeback, result)
+    none => result is none and identical(@table(), old @table())
+  }
+
   @bring_back(try @steps.redo(@table(), filters))
 }
 
@@ -183,6 +242,11 @@ export fn has_rubber(file: [u8]) -> Bool? {
 
 // Returns none if the file can't be read, or has no rubber.
 export fn print(file: [u8]) -> Print? {
+  claim match FrozenTable.unpacked(file) {
+    some(kept) => identical(result, print_of(kept.table.bench.body, kept.filters))
+    none => result is none
+  }
+
   frozen = try FrozenTable.unpacked(file)
   print_of(frozen.table.bench.body, frozen.filters)
 }

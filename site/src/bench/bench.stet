@@ -12,6 +12,7 @@ import ../rubber/piece { Piece }
 import ../rubber/snip { snipped }
 import ./carriage { Carriage, carriages }
 import ./fitting { Fitting }
+import ./hand { Pinch }
 import ./hands { Hands, Tool }
 import ./mount { Mount, pins, threads }
 import ./recovery { Recovery, ticks_before_slipping }
@@ -114,6 +115,19 @@ pub fn Bench.in_sight(self) -> Rect {
 }
 
 pub spec fn Bench.has_scissors(self, pointer: Int) -> Bool { @hands.has_scissors(pointer) }
+
+pub spec fn Bench.holds(self) -> [(Pinch, Point, Point)] { @hands.holds() }
+pub spec fn Bench.is_let_go(self) -> Bool { @hands.are_let_go() }
+
+// The clocks that are left out only say when ticking may stop.
+pub spec fn Bench.is_same_but_for_hands(self, other: Bench) -> Bool {
+  identical(self, Bench {
+    ..other,
+    hands: @hands,
+    idle_ticks: @idle_ticks,
+    still_ticks: @still_ticks,
+  })
+}
 
 pub fn Bench.press(edit self, pointer: Int, tool: Tool, place: Point) {
   @hands.press(@body, pointer, tool, place)

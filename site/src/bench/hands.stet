@@ -26,6 +26,15 @@ pub spec fn Hands.has_scissors(self, pointer: Int) -> Bool {
   @all.any(hand => hand.pointer == pointer and hand.tool == :snip)
 }
 
+// Each pinch or clamp, with its reach and the place that it was dragged to.
+pub spec fn Hands.holds(self) -> [(Pinch, Point, Point)] { @all.flat_map(Hand.holds) }
+
+spec fn Hand.holds(self) -> List<(Pinch, Point, Point)> {
+  if @deed is :holding(pinch, reach) { [(pinch, reach, @place)] } else { [] }
+}
+
+pub spec fn Hands.are_let_go(self) -> Bool { @all.all(hand => hand.pointer is none) }
+
 pub fn Hands.press(edit self, body: Body, pointer: Int, tool: Tool, place: Point) {
   @cancel(pointer)
   if tool == :clamp and @all.find_where(hand => hand.is_clamp_near(body, place)) is some(clamp) {
@@ -96,13 +105,29 @@ pub fn Hands.clamp_count(self) -> Int { @all.count(hand => hand.pointer is none)
 
 // Turns each pinch that's being held into a clamp.
 pub fn Hands.clamp_pinches(edit self) {
-  for edit hand in @all {
-    if hand.deed is :holding(_, _) { hand = Hand { ..hand, pointer: none, tool: :clamp } }
-  }
+  claim identical(@holds(), old @holds())
+  claim @all.all(hand => hand.pointer is none or hand.holds().is_empty())
+
+  @all = @all.map(hand => hand.clamped())
+}
+
+fn Hand.clamped(self) -> Hand {
+  if @deed is :holding(_, _) { Hand { ..self, pointer: none, tool: :clamp } } else { self }
 }
 
 // Leaves just the clamps that have been let go.
-pub fn Hands.cancel_all(edit self) { @all.retain(hand => hand.pointer is none) }
+pub fn Hands.cancel_all(edit self) {
+  spec has_no_pinch = (old @all).all(hand => hand.pointer is none or hand.holds().is_empty())
+  claim if has_no_pinch { identical(@holds(), old @holds()) }
+
+  prove if has_no_pinch {
+    identical(@all.filter(hand => hand.pointer is none).flat_map(Hand.holds), @holds())
+  } by {
+    filter_flat_map(@all, hand => hand.pointer is none, Hand.holds)
+  }
+
+  @all.retain(hand => hand.pointer is none)
+}
 
 pub fn Hands.act(edit self, edit body: Body) {
   for edit hand in @all {

@@ -1,5 +1,7 @@
 // The letters alone, at the size of a poster. Sizes here are in pixels.
 import ../light/filters { Filters }
+import ../light/picture { is_plain }
+import ../light/polariscope { Stress }
 import ../plane/rect { Rect }
 import ../rubber/body { Body }
 import ./frame { Frame, bare_frame }
@@ -15,6 +17,18 @@ pub data Print { width: Size, height: Size, frame: Frame }
 
 // Returns none if there's no rubber.
 pub fn print_of(body: Body, filters: Filters) -> Print? {
+  claim (result is none) == body.positions.is_empty()
+  claim if result is some(print) {
+    max(print.width, print.height) == 3000 and print.frame.fittings.is_empty()
+  }
+
+  // Unloaded rubber looks like the table round it, which is black between crossed filters.
+  claim if result is some(print) and body.stresses().all(Stress.is_faint) {
+    is_plain(print.frame.picture.pixels, print.frame.backdrop)
+  }
+
+  claim if result is some(print) and filters.are_crossed() { print.frame.backdrop == 0 }
+
   if body.positions.is_empty() { return none }
   bounds = Rect.around(body.positions)
   (across, down) = (bounds.width(), bounds.height())

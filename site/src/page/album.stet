@@ -122,7 +122,11 @@ pub view FreezeButton() {
 pub view Album() {
   <div class="album">
     for still in @stills {
-      <button class="plain" aria-label="Picture {still.number}: {still.word}" on.click={open(still)}>
+      <button
+        class="plain"
+        aria-label="Picture {still.number}: {still.word}"
+        on.click={open(still)}
+      >
         <img file={still.file} alt=""/>
       </button>
     }
