@@ -111,3 +111,16 @@ test "a picture that the browser won't keep can still be thawed" {
   thaw(tab, "Picture 1: I")
   expect tab.value("Your word") == "I"
 }
+
+test "two tabs that freeze at once each keep their own table" {
+  set_time_limit(120s)
+  tabs = [open_unloaded("I"), open_unloaded("O")]
+  for tab in tabs { tab.click("Freeze") }
+  expect becomes_true(5s, () => tabs.all(tab => tab.count(css(".album button")) == 1))
+  wait(100ms)
+  tabs[0].reload()
+  for word in ["O", "I"] {
+    thaw(tabs[0], "Picture 1: {word}")
+    expect controls(tabs[0])[0] == word
+  }
+}

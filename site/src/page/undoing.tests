@@ -44,6 +44,7 @@ test "Ctrl+Z in the word box takes back refused text, and Ctrl+Shift+Z brings ba
   expect tab.is_disabled("Undo") and tab.is_disabled("Redo")
   stem = layout_of(tab, "PRISM", :sans, :vise, 55).on(0, 0.15, 0.8)
   drag(tab, "Snip", stem, stem)
+  expect tab.is_enabled("Undo")
   notched = at_rest(tab)
   tab.type("Your word", "I ♥ you")
   tab.press("{modifier}+z")
@@ -64,6 +65,7 @@ test "undoing a thaw brings back the filters too, and the next thaw is as good a
   // The j has two pieces.
   drag(tab, "Snip", jelly.on(2, 0.0, -0.3), jelly.on(2, 1.0, -0.3))
   fallen = at_rest(tab)
+  expect scan(tab, 0.95).any(color => color.g > 0)
   tab.type("Your word", "WAVY")
   tab.click("In a vise")
   tab.click("Parallel")
