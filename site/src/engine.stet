@@ -126,6 +126,7 @@ fn Engine.add_step(edit self, take before: Table) {
 // Lets time pass, and returns whether anything moved.
 export fn Engine.advance(edit self, load: Percent, aspect: F64, seconds: F64) -> Bool {
   claim identical(@bench.body.mesh, old @bench.body.mesh)
+  claim @text == old @text and @face == old @face
   claim every pointer: Int {
     @bench.has_scissors(pointer) == (old @bench).has_scissors(pointer)
   }
