@@ -11,6 +11,9 @@ pub table Typeface | label: Str {
 
 pub const units_per_em = 2048
 
+// In ems. It's the same in each typeface.
+pub const capital_height = 1493.0 / F64(units_per_em)
+
 pub data Glyph { character: Char, contours: List<List<Knot>> }
 
 const sans_font: [u8] = embed "fonts/DejaVuSans-Bold.ttf"

@@ -18,6 +18,11 @@ pub fn pieces_of(body: Body) -> List<Piece> {
 
 pub fn Piece.size(self) -> F64 { max(@bounds.width(), @bounds.height()) }
 
+// With no load on it, in square ems.
+pub fn Piece.area(self, body: Body) -> F64 {
+  @rim.sum(edge => body.mesh.nodes[edge.from].cross(body.mesh.nodes[edge.to])) / 2.0
+}
+
 // The middle of its rim, when the nodes are at these places.
 pub fn Piece.middle(self, places: [Point]) -> Point {
   var sum = Point {}

@@ -11,7 +11,7 @@ const half_width = 0.6
 // side. Splitting the edge there would leave a sliver.
 const snapping_share = 0.3
 
-// A piece with fewer nodes than this is a crumb, and is swept away.
+// A piece with fewer nodes than this is dust, and is swept away.
 const smallest_piece = 6
 
 // A node, with where it was cast, where it is now, and how far that is outside the slot.
@@ -131,7 +131,7 @@ fn Cutting.split(edit self, edge: Edge, share: F64) -> Int {
   @marks.size - 1
 }
 
-// Drops the crumbs, and numbers the nodes that are left.
+// Drops the dust, and numbers the nodes that are left.
 fn swept(mesh: Mesh, positions: [Point], grain: F64) -> Body {
   kept = mesh.pieces().filter(piece => piece.size >= smallest_piece).flat_map(piece => piece)
   var numbers = Map<Int, Int>()
