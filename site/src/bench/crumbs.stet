@@ -24,6 +24,10 @@ pub fn crumbs_on(table: Table) -> List<Piece> {
   small.filter(piece => not wholes.any(whole => is_most_of(piece, body, whole, uncut)))
 }
 
+pub fn crumb_nodes(table: Table) -> Set<Int> {
+  Set.of(crumbs_on(table).flat_map(crumb => crumb.nodes))
+}
+
 // A table doesn't record what its pieces were cut from, so its word is cast again. As on the page,
 // each accent is first joined to its letter.
 fn uncut_body(table: Table) -> Body {

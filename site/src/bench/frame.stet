@@ -5,6 +5,7 @@ import ../light/polariscope { Polariscope, Stress }
 import ../plane/point { Point, Segment }
 import ../plane/rect { Rect }
 import ../rubber/body { Body }
+import ../rubber/mesh { Edge, Triangle }
 import ./bench { Bench }
 import ./fitting { Fitting }
 
@@ -26,14 +27,17 @@ pub fn frame_of(bench: Bench, filters: Filters, width: Size, height: Size) -> Fr
 
   claim if filters.are_crossed() { result.backdrop == 0 }
 
-  var frame = bare_frame(bench.body, bench.in_sight(), filters, width, height)
+  (body, in_sight) = (bench.body, bench.in_sight())
+  var frame = bare_frame(body, body.mesh.triangles, body.rim, in_sight, filters, width, height)
   frame.fittings = bench.fittings()
   frame
 }
 
-// The rubber alone, with no apparatus or hands.
+// These parts of the rubber alone, with no apparatus or hands.
 pub fn bare_frame(
   body: Body,
+  triangles: [Triangle],
+  rim: [Edge],
   in_sight: Rect,
   filters: Filters,
   width: Size,
@@ -46,8 +50,8 @@ pub fn bare_frame(
   Frame {
     in_sight,
     backdrop: scope.backdrop.green,
-    picture: paint(body.mesh.triangles, points, stresses, scope, width, height),
-    rim: body.rim.map(edge => edge.segment(body.positions)),
+    picture: paint(triangles, points, stresses, scope, width, height),
+    rim: rim.map(edge => edge.segment(body.positions)),
     hairline: max(0.004, 1.3 / scale),
     fittings: [],
   }

@@ -2,6 +2,7 @@
 import ../light/filters { Filters }
 import ../light/picture { is_plain }
 import ../light/polariscope { Stress }
+import ../plane/point { Point }
 import ../plane/rect { Rect }
 import ../rubber/body { Body }
 import ./frame { Frame, bare_frame }
@@ -15,9 +16,27 @@ const border = F64(margin) + hairline / 2.0
 
 pub data Print { width: Size, height: Size, frame: Frame }
 
-// Returns none if there's no rubber.
-pub fn print_of(body: Body, filters: Filters) -> Print? {
-  claim (result is none) == body.positions.is_empty()
+// `left_out` has all the nodes of any pieces that aren't to be printed.
+pub fn can_print(body: Body, left_out: Set<Int>) -> Bool {
+  claim result == any node in 0..body.positions.size { not left_out.has(node) }
+
+  not places_left(body, left_out).is_empty()
+}
+
+fn places_left(body: Body, left_out: Set<Int>) -> List<Point> {
+  var places = List<Point>()
+  for node, place in body.positions {
+    if not left_out.has(node) { places.push(place) }
+  }
+
+  places
+}
+
+// Returns none if there's no rubber to print. The stresses are still those of the whole body, so
+// leaving a piece out changes no other's bands.
+pub fn print_of(body: Body, filters: Filters, left_out: Set<Int> = Set()) -> Print? {
+  claim (result is not none) == can_print(body, left_out)
+  claim if left_out.is_empty() { (result is none) == body.positions.is_empty() }
   claim if result is some(print) {
     max(print.width, print.height) == 3000 and print.frame.fittings.is_empty()
   }
@@ -29,8 +48,9 @@ pub fn print_of(body: Body, filters: Filters) -> Print? {
 
   claim if result is some(print) and filters.are_crossed() { print.frame.backdrop == 0 }
 
-  if body.positions.is_empty() { return none }
-  bounds = Rect.around(body.positions)
+  places = places_left(body, left_out)
+  if places.is_empty() { return none }
+  bounds = Rect.around(places)
   (across, down) = (bounds.width(), bounds.height())
   scale = (F64(longer_side) - 2.0 * border) / max(across, down)
   shorter_side = (min(across, down) * scale + 2.0 * border).ceil().to_int_clamped(0, longer_side)
@@ -41,7 +61,9 @@ pub fn print_of(body: Body, filters: Filters) -> Print? {
   }
 
   in_sight = bounds.grown((F64(width) / scale - across) / 2.0, (F64(height) / scale - down) / 2.0)
-  var frame = bare_frame(body, in_sight, filters, width, height)
+  triangles = body.mesh.triangles.filter(triangle => not left_out.has(triangle.a))
+  rim = body.rim.filter(edge => not left_out.has(edge.from))
+  var frame = bare_frame(body, triangles, rim, in_sight, filters, width, height)
   frame.hairline = hairline / scale
   Print { width, height, frame }
 }
