@@ -141,7 +141,7 @@ test "Undo, Redo and an opened picture's buttons all fit a phone" {
   freeze(tab)
   tab.click("Picture 1: I")
   wait(500ms)
-  for box in tab.bounding_boxes(css(".controls button, dialog button")) {
+  for box in tab.bounding_boxes(css(".controls button, dialog button, dialog label")) {
     expect box.x >= 0.0 and box.x + box.width <= width
   }
 

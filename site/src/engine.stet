@@ -1,9 +1,10 @@
 // The page's way in to the simulation, which runs as Wasm.
 import ./bench/bench { Bench, ticks_per_second }
+import ./bench/crumbs { crumb_nodes }
 import ./bench/frame { Frame, frame_of }
 import ./bench/frozen { FrozenTable, Table }
 import ./bench/hands { Tool }
-import ./bench/print { Print, print_of }
+import ./bench/print { Print, can_print, print_of }
 import ./bench/rig { Percent, Rig }
 import ./bench/steps { Comeback, Steps }
 import ./lettering/typeface { Typeface }
@@ -236,18 +237,38 @@ export fn Engine.redo(edit self, filters: Filters) -> Controls? {
   @bring_back(try @steps.redo(@table(), filters))
 }
 
-// Whether a frozen table has any rubber left, or none if its file can't be read.
-export fn has_rubber(file: [u8]) -> Bool? {
-  not (try FrozenTable.unpacked(file)).table.bench.body.positions.is_empty()
+// What a frozen table has to print.
+pub type Remains = nothing | only_crumbs | letters
+
+pub table has_print(remains: Remains, leaves_out_crumbs: Bool) -> Bool {
+  :nothing     | _    => false
+  :only_crumbs | true => false
+  _            | _    => true
 }
 
-// Returns none if the file can't be read, or has no rubber.
-export fn print(file: [u8]) -> Print? {
+// Returns none if the file can't be read.
+export fn remains_in(file: [u8]) -> Remains? {
+  table = (try FrozenTable.unpacked(file)).table
+  if table.bench.body.positions.is_empty() { return :nothing }
+  if can_print(table.bench.body, crumb_nodes(table)) { :letters } else { :only_crumbs }
+}
+
+// Returns none if the file can't be read, or has nothing to print.
+export fn print(file: [u8], leaves_out_crumbs: Bool) -> Print? {
   claim match FrozenTable.unpacked(file) {
+    some(kept) if leaves_out_crumbs => identical(
+      result,
+      print_of(kept.table.bench.body, kept.filters, left_out: crumb_nodes(kept.table)),
+    )
     some(kept) => identical(result, print_of(kept.table.bench.body, kept.filters))
     none => result is none
   }
 
+  // The page offers a print just when there is one.
+  claim (result is not none)
+    == (remains_in(file) is some(remains) and has_print(remains, leaves_out_crumbs))
+
   frozen = try FrozenTable.unpacked(file)
-  print_of(frozen.table.bench.body, frozen.filters)
+  left_out = if leaves_out_crumbs { crumb_nodes(frozen.table) } else { Set<Int>() }
+  print_of(frozen.table.bench.body, frozen.filters, left_out: left_out)
 }

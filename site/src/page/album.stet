@@ -4,7 +4,7 @@ import icons { Icon }
 import page
 import widgets/dialog
 import widgets/toasts
-import ../engine
+import ../engine { Remains, has_print }
 import ./draw { png_of }
 import ./shortcuts { is_undo_key }
 import ./studio
@@ -35,6 +35,7 @@ fn Still.from_storage(key: Str, kept: Map<Text, File>) -> Still? {
 var stills: List<Still> = []
 var last_number = 0
 var opened: Still? = none
+var leaves_out_crumbs = false
 
 pub live is_open = @opened is not none
 
@@ -135,12 +136,12 @@ pub view Album() {
   <toasts.ToastList/>
 }
 
-type Contents = unread | missing | unreadable | ready(file: List<u8>, has_rubber: Bool)
+type Contents = unread | missing | unreadable | ready(file: List<u8>, remains: Remains)
 
 fn contents_of(still: Still) -> Contents {
   table = still.table else return :missing
   file = await Files.read_bytes(table) else return :unreadable
-  :ready(file, engine.has_rubber(file) else return :unreadable)
+  :ready(file, engine.remains_in(file) else return :unreadable)
 }
 
 // Reading a table takes only a moment, so a button waits for that, and doesn't start out disabled.
@@ -151,6 +152,14 @@ view Opened(still: Still) {
     :missing => "This picture was kept without its table, as all older ones were, so it can’t be thawed or printed."
     :unreadable => "This picture’s table can’t be read, so it can’t be thawed or printed."
     :unread | :ready(_, _) => ""
+  }
+
+  fn is_printable(without_crumbs: Bool) -> Bool {
+    match @contents {
+      :unread => true
+      :missing | :unreadable => false
+      :ready(_, remains) => has_print(remains, without_crumbs)
+    }
   }
 
   task read { @contents = await contents_of(still) }
@@ -165,7 +174,7 @@ view Opened(still: Still) {
   fn save_letters() {
     await until @contents is not :unread
     :ready(file, _) = @contents else return
-    print = engine.print(file) else return
+    print = engine.print(file, @leaves_out_crumbs) else return
     if await png_of(print) is some(png) {
       Files.download(File([png], "rainbow-letters-{still.number}-print.png", type: "image/png"))
     } else {
@@ -184,12 +193,19 @@ view Opened(still: Still) {
     <p class="excuse" role="status">{@excuse}</p>
     <div class="row">
       <button class="primary" on.click={Files.download(still.file)}>"Save as PNG"</button>
-      <button
-        disabled={not @excuse.is_empty() or @contents is :ready(_, false)}
-        on.click={await save_letters()}
-      >
-        "Save letters only"
-      </button>
+      <div class="row">
+        <button disabled={not is_printable(@leaves_out_crumbs)} on.click={await save_letters()}>
+          "Save letters only"
+        </button>
+        <label>
+          <input
+            type="checkbox"
+            checked={edit @leaves_out_crumbs}
+            disabled={not is_printable(false)}
+          />
+          "Leave out crumbs"
+        </label>
+      </div>
       <button disabled={not @excuse.is_empty()} on.click={await thaw()}>"Thaw"</button>
       <button class="ghost" on.click={discard(still)}>"Discard"</button>
       <button class="end" on.click={@opened = none}>"Close"</button>

@@ -186,6 +186,7 @@ test "a picture with no table, or a damaged one, says so and can still be saved 
   said = "{excuse}, so it can’t be thawed or printed."
   expect becomes_true(5s, () => tab.texts(css(".excuse")) == [said])
   expect tab.is_disabled("Thaw") and tab.is_disabled("Save letters only")
+  expect tab.is_disabled("Leave out crumbs")
   tab.click("Save as PNG")
   expect tab.downloads()[1].body == file
   tab.click("Discard")

@@ -12,7 +12,7 @@ import ./working { controls, drag, freeze, pixels_apart, saved_print, set_up, th
 with test_tabs
 
 // The smallest rectangle that has every pixel that isn't the bare table's.
-fn inked_bounds(image: Image, table_color: Color) -> Rect {
+pub fn inked_bounds(image: Image, table_color: Color) -> Rect {
   var corners = List<Point>()
   for y, row in image.colors.chunks(image.width).list() {
     first = row.find_where(color => color != table_color) else continue
@@ -128,4 +128,5 @@ test "a picture with no rubber left can be thawed, but not printed" {
   expect photograph(tab).colors.all(color => color == black)
   tab.click("Picture 1: .")
   expect becomes_true(5s, () => tab.is_disabled("Save letters only")) and tab.is_enabled("Thaw")
+  expect tab.is_disabled("Leave out crumbs")
 }
