@@ -32,6 +32,8 @@ hgroup p { margin: 0; font-size: 0.8rem; color: var(--muted-foreground) }
 .face-serif { font-family: var(--serif) }
 .face-italic { font-family: var(--serif); font-style: italic }
 
+.workbench { position: relative; display: flex; flex: 1; flex-direction: column }
+
 .stage {
   position: relative;
   flex: 1;
@@ -126,6 +128,7 @@ canvas:not(:focus-visible) ~ :is(.aim, .keys) { display: none }
   overflow-x: auto;
 }
 
+.album p { display: none; margin: 0; font-size: 0.85rem; color: var(--muted-foreground) }
 .album button { flex: none; width: auto; padding: 0 }
 .album img { display: block; width: auto; height: 3.4rem; border: 2px solid #ddd; border-radius: 3px }
 
@@ -138,4 +141,20 @@ dialog.still { width: min(64rem, 94vw); max-width: none }
 @media (max-width: 56rem) {
   h1 { font-size: 1.35rem }
   .word { flex-basis: 100%; order: 1 }
+}
+
+/* The strip is the same height with or without pictures, so they never resize the table. */
+@media (width < 600px) {
+  .album {
+    position: static;
+    align-items: center;
+    max-width: none;
+    height: 4.6rem;
+    padding-inline: var(--gutter);
+    overflow-y: hidden;
+    scrollbar-width: thin;
+    border-bottom: 1px solid var(--border);
+  }
+
+  .album p { display: block }
 }

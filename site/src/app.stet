@@ -1,5 +1,5 @@
 import site
-import ./page/album { FreezeButton }
+import ./page/album { Album, FreezeButton }
 import ./page/controls { LoadControls, ToolControls, WordControls }
 import ./page/filter_controls { FilterControls }
 import ./page/shortcuts { is_freeze_key, is_undo_key }
@@ -28,7 +28,10 @@ view Page() {
       <WordControls/>
       <FreezeButton/>
     </header>
-    <Stage/>
+    <div class="workbench">
+      <Stage/>
+      <Album/>
+    </div>
     <div class="controls">
       <ToolControls/>
       <LoadControls/>

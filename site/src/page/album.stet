@@ -122,6 +122,7 @@ pub view FreezeButton() {
 
 pub view Album() {
   <div class="album">
+    if @stills.is_empty() { <p>"Frozen pictures go here."</p> }
     for still in @stills {
       <button
         class="plain"

@@ -199,3 +199,41 @@ test "a picture with no table, or a damaged one, says so and can still be saved 
   thaw(tab, "Picture 2: O")
   expect tab.value("Your word") == "O"
 }
+
+// In the taller window the table has room to grow, and so to shrink.
+test "in a narrow window the album is clear of the table, and never resizes it" {
+  set_time_limit(120s)
+  (width, height) = each((390, 800), (599, 1100))
+  tab = open_unloaded("I")
+  tab.resize(width, height)
+  size = size_of_canvas(tab)
+  expect tab.is_visible("Frozen pictures go here.")
+  for _ in 0..5 {
+    freeze_word(tab, "I")
+    table = tab.bounding_box(canvas())
+    expect size_of_canvas(tab) == size and not tab.overflows_horizontally(css("html"))
+    expect not tab.bounding_boxes(css(".album, .album button")).any(box => box.overlaps(table))
+  }
+
+  expect not tab.is_visible("Frozen pictures go here.")
+  for number in 1..=5 {
+    tab.click("Picture {number}: I")
+    wait(500ms)
+    boxes = tab.bounding_boxes(css("dialog button, dialog label"))
+    expect boxes.size == 6 and not tab.overflows_horizontally(css("html, dialog"))
+    expect boxes.all(box => box.x >= 0.0 and box.x + box.width <= F64(width))
+    tab.click("Discard")
+    wait(100ms)
+    expect size_of_canvas(tab) == size and thumbnails(tab).size == 5 - number
+  }
+}
+
+test "in a window of 600 pixels the album lies on the table, and takes no room from it" {
+  tab = open_unloaded("I")
+  tab.resize(600, 800)
+  size = size_of_canvas(tab)
+  expect not tab.is_visible("Frozen pictures go here.")
+  freeze_word(tab, "I")
+  expect tab.bounding_box("Picture 1: I").overlaps(tab.bounding_box(canvas()))
+  expect size_of_canvas(tab) == size
+}

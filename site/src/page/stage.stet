@@ -2,7 +2,7 @@
 import browser
 import ../engine { Controls, Engine }
 import ../lettering/word { longest_word }
-import ./album { Album }
+import ./album
 import ./draw { draw }
 import ./filter_controls
 import ./keys { Aim }
@@ -120,6 +120,5 @@ pub view Stage() {
     ></canvas>
     <Aim/>
     <p class="notice" role="status">{@notice}</p>
-    <Album/>
   </div>
 }
