@@ -265,8 +265,9 @@ export fn print(file: [u8], leaves_out_crumbs: Bool) -> Print? {
   }
 
   // The page offers a print just when there is one.
-  claim (result is not none)
-    == (remains_in(file) is some(remains) and has_print(remains, leaves_out_crumbs))
+  claim if remains_in(file) returns found {
+    (result is not none) == (found is some(remains) and has_print(remains, leaves_out_crumbs))
+  }
 
   frozen = try FrozenTable.unpacked(file)
   left_out = if leaves_out_crumbs { crumb_nodes(frozen.table) } else { Set<Int>() }

@@ -16,6 +16,12 @@ const crumb_limit = (capital_height / 3.0) * (capital_height / 3.0)
 const skin = 1e-4
 
 pub fn crumbs_on(table: Table) -> List<Piece> {
+  // Only a small piece is ever left out. A third of a capital's height is 0.243003 ems.
+  claim every crumb in result {
+    pieces_of(table.bench.body).any(piece => identical(piece, crumb))
+      and crumb.area(table.bench.body) < 0.05906
+  }
+
   body = table.bench.body
   small = pieces_of(body).filter(piece => piece.area(body) < crumb_limit)
   if small.is_empty() { return [] }

@@ -41,6 +41,16 @@ pub fn print_of(body: Body, filters: Filters, left_out: Set<Int> = Set()) -> Pri
     max(print.width, print.height) == 3000 and print.frame.fittings.is_empty()
   }
 
+  // The hairline goes round all that's left, where it was frozen, and round nothing else.
+  claim if result is some(print) {
+    identical(
+      print.frame.rim,
+      body.rim
+        .filter(edge => not left_out.has(edge.from))
+        .map(edge => edge.segment(body.positions)),
+    )
+  }
+
   // Unloaded rubber looks like the table round it, which is black between crossed filters.
   claim if result is some(print) and body.stresses().all(Stress.is_faint) {
     is_plain(print.frame.picture.pixels, print.frame.backdrop)
