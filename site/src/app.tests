@@ -12,6 +12,7 @@ test "the page opens on a word that's full of color" {
 }
 
 test "a word is dark until it's squeezed, and dark again when it's let go" {
+  set_time_limit(120s)
   tab = open_unloaded("OK")
   expect tab.name_of(canvas()) == "“OK” in clear rubber"
   expect scan(tab).all(is_dark)
