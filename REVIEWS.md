@@ -55,3 +55,73 @@ Through a caller of the same simulation, which isn't committed:
 Five slips were put into a copy together, and `stet prove` still passed: Undo didn't move the history, time passing
 erased the history, a snip kept the table from after itself, ticking the box left out every piece, and a print
 painted only the pieces that were left out. So the proofs say less of Undo and of crumbs than README.md did.
+
+## 2027-01-09, a second review, of 028c923
+
+Four small bugs were found. Nothing panicked, and no work was lost, since Undo takes back each of the first three.
+Places are in pixels, in a window of 1280 by 800, and the typeface is Sans.
+
+### The bugs
+
+**1. A tap on one piece drops another from its thread.**
+
+- Input: choose Hanging at 55%, and type "Käse". With Snip, tap the middle of the ä's left dot, at (538, 227).
+- Right answer: the dot is notched, and the a hangs on. README.md says that a tap notches the piece under it and no
+  other. The tap is 13 pixels from the a's thread, and no line was drawn across that.
+- What it did: the dot was notched, the a's thread was cut too, and the a fell to the floor.
+- In the simulation, 14 of 66 taps spread over that dot do it, and 4 of 126 on the dot of the i in "Hi". So do some on
+  the accent of "día", and in Serif. On the page, a tap on the stem of the ! in "Hi!", at (797, 358), drops its dot.
+
+**2. Pressing a clamp's wire puts a second clamp on.**
+
+- Input: type "HI", in the vise at 0%. With Clamp, press the I at (775, 340). Then press the top of that clamp's bow
+  of wire, at (763, 298).
+- Right answer: the clamp comes off. The hint says "Press it again to take it off", and the bow is most of what's drawn.
+- What it did: the clamp stayed, and the I got another just above it.
+
+**3. Pressing one clamp takes off the one on the next letter.**
+
+- Input: type "HI", in the vise at 0%. Clamp the H's right stem at (685, 420), and then the I at (775, 420). Press
+  at (742, 420), which is on the I, between the pads of its own clamp.
+- Right answer: the I's clamp comes off, since that's the one that was pressed.
+- What it did: the H's clamp came off, and the I's stayed.
+
+**4. A table that's at rest goes blank when the browser's graphics are reset.**
+
+- Input: type "HI", and leave it in the vise until it's still. Then restart Chromium's GPU process, as a driver's
+  reset does. That was done by DevTools' `Browser.crashGpuProcess`, with the canvas on a software GPU.
+- Right answer: the word is shown again once the browser has restored the canvas.
+- What it did: the canvas was restored, but six seconds later it was still all black, with no letters, vise or notice.
+  Flick brought it all back.
+
+### For the owner to decide
+
+The first two were seen with Chromium's emulated touch at 390 by 800, and not on a real phone.
+
+- **On a phone, a pinch can't be frozen.** While one finger holds a letter, a tap on Freeze with another does nothing,
+  and there's no F key. A clamp is the only way, and the page doesn't say so. Should Freeze take a second finger?
+- **A tap that wobbles punches a hole.** On "Philadelphia", a tap of the scissors that slid 2.5 pixels left a closed
+  hole in the P's stem, where a still one notched the h. Should a finger get more leeway?
+- **Freeze can be slower than the first review found.** The picture took 2.8 s to appear on the page as it opens, and
+  4.2 s for "Rainbows" with Spin on. Nothing shows meanwhile, so it's easy to press again and get two.
+- **Some everyday marks are refused,** though README.md promises the common ones: … — « „ and °. A pasted no-break or
+  zero-width space gets the notice "There’s no mold for “ ”", which doesn't show what to delete.
+
+### What was tried
+
+In Chromium, on the built page, with nothing else found:
+
+- Three fingers at once, an interrupted touch, an accent from a dead key, and Undo in the middle of composing text.
+- F and the Undo keys with nothing focused, F behind an open picture, leaving the tab, and leaving the page and going back.
+- An album of 150 pictures, which reloaded in under a second, and 300 casts in a row, over which memory leveled off.
+- One picture printed 13 times, to the same bytes. With the processor four times slower and Spin on, a print took 2.8 s.
+- A sliced word that was frozen in a tall window and thawed in a wide one. Its pieces came into sight, and went dark at 0%.
+
+Through a caller of the same simulation, which isn't committed. It used the project's own test helpers to judge, on 32
+words of up to 12 characters, spread over the typefaces and rigs. All of these passed:
+
+- 127 runs with the load jerked up and down 16 times, and then held anywhere from 55% to 100%. Each read as typed, was
+  colored if it was in the vise, and went dark and home.
+- 327 runs of up to eight snips, some with a change of rig afterward. Every piece that wasn't wedged came to rest at 0%.
+- 120 runs each of ten quick flicks, of ten presses of Clamp dragged the same way, and of five clamps on one spot, as
+  thawing can leave them. No hole was spoiled.
