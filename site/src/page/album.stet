@@ -57,6 +57,18 @@ task show_kept_stills {
 
 // Both writes start at once, so that a Discard can't come between them.
 fn keep(still: Still) {
+  // Nobody sees a picture before it's on disk with its table, unless they've been warned.
+  claim before show(shown) {
+    toasts.show(kind: :warning) called
+      or (Storage.set_file(shown.storage_key(), shown.file) returned true
+        and Storage.set_file(table_key(shown.id), shown.table) returned true)
+  }
+
+  // Its table is stored first, so a reload can't leave the picture without that.
+  claim before Storage.set_file(key, _) {
+    key == table_key(still.id) or Storage.set_file(table_key(still.id), still.table) returned _
+  }
+
   show(still)
   (has_picture, has_table) = await all(
     () => await Storage.set_file(still.storage_key(), still.file),
