@@ -55,7 +55,6 @@ task show_kept_stills {
   }
 }
 
-// Both writes start at once, so that a Discard can't come between them.
 fn keep(still: Still) {
   // Nobody sees a picture before it's on disk with its table, unless they've been warned.
   claim before show(shown) {
@@ -69,21 +68,19 @@ fn keep(still: Still) {
     key == table_key(still.id) or Storage.set_file(table_key(still.id), still.table) returned _
   }
 
-  show(still)
-  (has_picture, has_table) = await all(
-    () => await Storage.set_file(still.storage_key(), still.file),
-    () => await Storage.set_file(table_key(still.id), still.table),
-  )
-
+  has_table = await Storage.set_file(table_key(still.id), still.table)
+  has_picture = await Storage.set_file(still.storage_key(), still.file)
   if not has_picture {
-    toasts.show("This browser won’t keep the picture, so save it before you leave.", kind: :warning)
     _ = await Storage.set_file(table_key(still.id), none)
+    toasts.show("This browser won’t keep the picture, so save it before you leave.", kind: :warning)
   } else if not has_table {
     toasts.show(
       "This browser won’t keep the picture’s table, so thaw or print it before you leave.",
       kind: :warning,
     )
   }
+
+  show(still)
 }
 
 pub fn freeze() {
