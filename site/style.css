@@ -132,6 +132,21 @@ canvas:not(:focus-visible) ~ :is(.aim, .keys) { display: none }
 .album button { flex: none; width: auto; padding: 0 }
 .album img { display: block; width: auto; height: 3.4rem; border: 2px solid #ddd; border-radius: 3px }
 
+/* It lies on the table just above the album, so it takes no room. */
+.freezing {
+  position: absolute;
+  bottom: 5.1rem;
+  left: var(--gutter);
+  margin: 0;
+  padding: 0.2rem 0.8rem;
+  border-radius: var(--radius);
+  background: black;
+  font: italic 1.2rem var(--serif);
+  pointer-events: none;
+}
+
+.freezing:empty { padding: 0 }
+
 dialog.still { width: min(64rem, 94vw); max-width: none }
 .still img { display: block; width: 100%; max-height: 70dvh; margin-bottom: 1rem; object-fit: contain }
 .still label { margin-right: 0.8rem }

@@ -130,6 +130,9 @@ pub view FreezeButton() {
 }
 
 pub view Album() {
+  <p class="freezing" role="status">
+    if add.running { "Freezing…" }
+  </p>
   <div class="album">
     if @stills.is_empty() { <p>"Frozen pictures go here."</p> }
     for still in @stills {

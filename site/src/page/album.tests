@@ -153,6 +153,7 @@ test "a picture that the browser won't keep comes with a warning, and can still 
   tab.set_storage_full(true)
   freeze_word(tab, "I")
   expect becomes_true(5s, () => tab.has_text(css(".toasts"), "save it before you leave"))
+  expect not tab.has_text(css("body"), "Freezing…")
   expect saved_picture(tab, "Picture 1: I").width > 0
 }
 

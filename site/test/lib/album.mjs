@@ -37,10 +37,18 @@ export async function reloadOnSight(tab) {
   await tab.send("Emulation.setCPUThrottlingRate", { rate: 4 })
   await typeWord(tab, "Rainbows")
   await tab.click("Spin")
-  await tab.run(() => new MutationObserver(() => {
-    if (document.querySelector(".album button")) location.reload()
-  }).observe(document.querySelector(".album"), { childList: true }))
+  await tab.run(() => {
+    const note = () => {
+      const sight = document.body.innerText.includes("Freezing…") ? "freezing" : "done"
+      const count = document.querySelectorAll(".album button").length
+      sessionStorage.sights = `${sessionStorage.sights ?? ""}${sight} with ${count}; `
+      if (count > 0) location.reload()
+    }
+
+    new MutationObserver(note).observe(document.querySelector(".workbench"), { childList: true, subtree: true })
+  })
 
   assert.deepEqual(await picturesAfterReload(tab, () => tab.click("Freeze")), ["Picture 1: Rainbows"])
+  assert.equal(await tab.run(() => sessionStorage.sights), "freezing with 0; done with 1; ")
   await expectThaw(tab, "Picture 1: Rainbows")
 }
