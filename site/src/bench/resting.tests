@@ -1,6 +1,5 @@
 // What becomes of each piece once nothing is loading it, whatever was done to it before.
-import math { tau }
-import random { Rng }
+import random
 import ../lettering/alphabet
 import ../lettering/typeface { Typeface }
 import ../lettering/word { Word }
@@ -9,28 +8,10 @@ import ../light/polariscope { Polariscope, black }
 import ../plane/point { Point }
 import ../plane/rect { Rect }
 import ../rubber/body { Body }
-import ./bench { Bench, forget_contacts, ticks_per_second }
+import ./bench { Bench, forget_contacts }
+import ./playing { hold, snip, snip_anywhere, snip_pixels }
 import ./rig { Percent, Rig }
 import ./tangles { deepest_overlap, holes_of }
-
-// The canvas in a window of 1280 by 800.
-const canvas_size = Point(1280.0, 534.0)
-const canvas_top = 75.0
-
-// Stops the clock when the page would.
-fn hold(edit bench: Bench, load: Percent, time: Duration) {
-  bench.adjust(load, canvas_size.x / canvas_size.y)
-  for _ in 0..time.ms() * ticks_per_second / 1000 {
-    if not bench.is_settled() { bench.tick() }
-  }
-}
-
-fn snip(edit bench: Bench, from: Point, to: Point) {
-  bench.press(9, :snip, from)
-  bench.move(9, to)
-  bench.lift(9)
-  bench.wake()
-}
 
 // How far any node is from where it would be, if its piece had only been moved and turned.
 fn misfit(piece: [Int], body: Body) -> F64 {
@@ -65,11 +46,7 @@ fn unrest(body: Body) -> List<Text> { body.mesh.pieces().flat_map(piece => unres
 fn snipped_word(rig: Rig, face: Typeface, text: Str, from: Point, to: Point) -> Bench {
   var bench = Bench(Word.read(text), face, rig)
   hold(edit bench, 55, 4s)
-  ends = [from, to].map(pixel => {
-    bench.in_sight().at(Point(pixel.x / canvas_size.x, (pixel.y - canvas_top) / canvas_size.y))
-  })
-
-  snip(edit bench, ends[0], ends[1])
+  snip_pixels(edit bench, from, to)
   hold(edit bench, 55, 3s)
   bench
 }
@@ -266,19 +243,6 @@ test "the wringing that once left a letter hooked on itself" {
 test "an @ that's hooked round its bowl never slips through its own hole" {
   set_time_limit(120s)
   expect faults_after_wringing(each(9, 21, 39, 96, 100, 133, 220)) == []
-}
-
-// A tap, a line that stops in the rubber, or one that goes right across.
-fn snip_anywhere(edit bench: Bench, edit rng: Rng) {
-  points = bench.body.positions
-  spot = points[rng.below(points.size)] + (Point(rng.float(), rng.float()) - 0.5) * 0.03
-  angle = tau * rng.float()
-  way = Point(angle.cos(), angle.sin())
-  match rng.below(6) {
-    0 => snip(edit bench, spot, spot)
-    1 | 2 => snip(edit bench, spot + way * (0.6 * rng.float()), spot)
-    else => snip(edit bench, spot - way * (1.5 * rng.float()), spot + way * (1.5 * rng.float()))
-  }
 }
 
 // Returns the word, and what went wrong.

@@ -3,12 +3,11 @@ import test_tabs { BrowserTab, open_tab, wait }
 import ../bench/rig { Rig }
 import ../lettering/typeface { Typeface }
 import ../plane/point { Point }
-import ./looking { canvas, photograph }
+import ./looking { photograph }
 import ./png { Image }
+import ./working { drag_pixels }
 
 with test_tabs
-
-const canvas_top = 75.0
 
 fn open_snipped(rig: Rig, face: Typeface, text: Str, from: Point, to: Point) -> BrowserTab {
   tab = open_tab("/")
@@ -17,11 +16,7 @@ fn open_snipped(rig: Rig, face: Typeface, text: Str, from: Point, to: Point) -> 
   tab.click(face.label)
   tab.type("Your word", text)
   wait(4s)
-  tab.click("Snip")
-  tab.point_at(canvas(), from.x, from.y - canvas_top)
-  tab.pointer_down()
-  tab.point_at(canvas(), to.x, to.y - canvas_top)
-  tab.pointer_up()
+  drag_pixels(tab, "Snip", from, to)
   wait(3s)
   tab
 }

@@ -53,6 +53,18 @@ pub fn drag(tab: BrowserTab, tool: Str, from: Point, to: Point) {
   tab.pointer_up()
 }
 
+// How far down a window of 1280 by 800 the canvas starts.
+const canvas_top = 75.0
+
+// The same, between two pixels of that window.
+pub fn drag_pixels(tab: BrowserTab, tool: Str, from: Point, to: Point) {
+  tab.click(tool)
+  tab.point_at(canvas(), from.x, from.y - canvas_top)
+  tab.pointer_down()
+  tab.point_at(canvas(), to.x, to.y - canvas_top)
+  tab.pointer_up()
+}
+
 // Freezes by the key, so that a drag can go on, and waits until the picture has been kept.
 pub fn freeze(tab: BrowserTab) {
   count = tab.count(css(".album button"))
@@ -91,6 +103,18 @@ pub fn pixels_apart(one: Image, other: Image) -> Int {
   var count = 0
   for pixel, color in one.colors {
     if (Int(color.green) - Int(other.colors[pixel].green)).abs() > 40 { count += 1 }
+  }
+
+  count
+}
+
+// The same, in one part of a window of 1280 by 800.
+pub fn pixels_apart_in(part: Rect, one: Image, other: Image) -> Int {
+  var count = 0
+  for pixel, color in one.colors {
+    place = Point(F64(pixel % one.width), F64(pixel / one.width) + canvas_top)
+    is_apart = (Int(color.green) - Int(other.colors[pixel].green)).abs() > 40
+    if is_apart and part.nearest_to(place) == place { count += 1 }
   }
 
   count
