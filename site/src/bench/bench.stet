@@ -153,11 +153,11 @@ fn Bench.snip(edit self, blade: Blade) {
     if @has_scissors(other) { (old self).has_scissors(other) }
   }
 
-  for mount in @mounts.filter(mount => mount.is_cut_by(@body, blade.line)) {
+  for mount in @mounts.filter(mount => mount.is_cut_by(@body, blade)) {
     @seats = @seats.filter(seat => not mount.is_on(@body, seat.piece))
   }
 
-  @mounts = @mounts.filter(mount => not mount.is_cut_by(@body, blade.line))
+  @mounts = @mounts.filter(mount => not mount.is_cut_by(@body, blade))
   cut = snipped(@body, blade.line, spared: blade.spared) else return
   @contacts = Contacts(cut)
   @mounts = @mounts.filter_map(mount => mount.refitted(cut))

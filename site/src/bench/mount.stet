@@ -1,6 +1,7 @@
 // The pins and threads that hold each piece in its place. None pulls until its piece has moved.
 import bytes { Bytes }
 import ../plane/point { Point, Segment }
+import ../rubber/blade { Blade }
 import ../rubber/body { Body }
 import ../rubber/patch { Patch, Pose }
 import ../rubber/piece { Piece, pieces_of }
@@ -65,8 +66,11 @@ pub fn Mount.is_on(self, body: Body, piece: Piece) -> Bool {
   @patch.spot.find_nearest(body.mesh.nodes) is some(node) and piece.nodes.has(node)
 }
 
-pub fn Mount.is_cut_by(self, body: Body, blade: Segment) -> Bool {
-  @fitting(body) is :thread(line) and line.crossing(blade) is not none
+// A tap that notches one piece passes under the threads of any other.
+pub fn Mount.is_cut_by(self, body: Body, blade: Blade) -> Bool {
+  @fitting(body) is :thread(line)
+    and line.crossing(blade.line) is not none
+    and blade.notched.all(piece => @is_on(body, piece))
 }
 
 pub fn Mount.act(self, edit body: Body) {

@@ -2,10 +2,12 @@
 import ../plane/point { Point, Segment }
 import ../plane/ring { winding }
 import ./body { Body }
-import ./piece { pieces_of }
+import ./piece { Piece, pieces_of }
+import ./snip { clearance_from }
 
-// The line to cut along, and the nodes of any pieces that it isn't meant for.
-pub data Blade { line: Segment, spared: Set<Int> = Set() }
+// The line to cut along, and the nodes of any pieces that it isn't meant for. If it's a tap,
+// `notched` has the piece that it's on, or else any that it's close enough to nick.
+pub data Blade { line: Segment, spared: Set<Int> = Set(), notched: List<Piece> = [] }
 
 // A tap on a piece cuts a notch in to that spot, and spares whatever is pressing on the piece.
 pub fn Blade.new(body: Body, drawn: Segment) -> Blade {
@@ -15,10 +17,15 @@ pub fn Blade.new(body: Body, drawn: Segment) -> Blade {
     rim = tapped.rim.map(edge => edge.segment(body.positions))
     if winding(rim, drawn.to) <= 0 { continue }
     others = pieces.filter(piece => piece != tapped).flat_map(piece => piece.nodes)
-    return Blade { line: notch_to(drawn.to, rim, body.grain), spared: Set.of(others) }
+    line = notch_to(drawn.to, rim, body.grain)
+    return Blade { line, spared: Set.of(others), notched: [tapped] }
   }
 
-  Blade { line: drawn }
+  notched = pieces.filter(piece => {
+    piece.nodes.any(node => clearance_from(drawn, body.positions[node], body.grain) < 0.0)
+  })
+
+  Blade { line: drawn, notched }
 }
 
 // A notch goes straight in from the nearest edge. But a shallow one could fit between two nodes and

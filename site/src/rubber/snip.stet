@@ -54,9 +54,12 @@ fn spans(triangle: Triangle, positions: [Point], blade: Segment) -> Bool {
   triangle.edges().any(edge => edge.segment(positions).crossing(blade) is not none)
 }
 
-fn Cutting.clearance_at(self, point: Point) -> F64 {
-  @blade.distance_to(point) - half_width * @grain
+// How far a point is outside the slot that a blade cuts.
+pub fn clearance_from(blade: Segment, point: Point, grain: F64) -> F64 {
+  blade.distance_to(point) - half_width * grain
 }
+
+fn Cutting.clearance_at(self, point: Point) -> F64 { clearance_from(@blade, point, @grain) }
 
 // How far along an edge the slot's side crosses it.
 fn Cutting.crossing(self, edge: Edge) -> F64? {
