@@ -43,3 +43,13 @@ test "a tap on the stem of a ! leaves its dot hanging" {
   tapped = changes(tab, Point(797.0, 358.0), Point(797.0, 358.0), [stem, dot])
   expect tapped[0] > 20 and tapped[1] == 0
 }
+
+test "a snip in the last letter leaves a pinned Į leaning as it was" {
+  set_time_limit(240s)
+  tab = open_tab("/")
+  _ = set_up(tab, "Į mokyklą", :sans, :pins, each(55, 100))
+  first = Rect { left: 0.0, top: 200.0, right: 150.0, bottom: 500.0 }
+  last = Rect { left: 1190.0, top: 340.0, right: 1267.0, bottom: 366.0 }
+  snipped = changes(tab, Point(1267.0, 353.0), Point(1190.0, 353.0), [first, last])
+  expect snipped[0] == 0 and snipped[1] > 100
+}
