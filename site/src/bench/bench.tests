@@ -19,6 +19,38 @@ pub fn forget_contacts(edit bench: Bench) {
   bench.wake()
 }
 
+// A seat, a pin, a thread, a pair of studs or the hands, with the force that it puts on each node.
+pub data Hold { forces: List<Point>, thread: Segment? = none }
+
+// The rubber is first moved a little, so that every one of them has to pull.
+pub fn holds_on(bench: Bench) -> List<Hold> {
+  places = bench.body.positions.map(point => point + Point(0.01, 0.3))
+  moved = Body.posed(bench.body.mesh, places, bench.body.grain)
+  var holds = List<Hold>(), seats = copy bench.seats, hands = copy bench.hands
+  for edit seat in seats {
+    var body = copy moved
+    seat.act(edit body, Squeeze {})
+    holds.push(Hold { forces: body.forces })
+  }
+
+  for carriage in bench.carriages {
+    var body = copy moved
+    carriage.act(edit body, Squeeze {})
+    holds.push(Hold { forces: body.forces })
+  }
+
+  for mount in bench.mounts {
+    var body = copy moved
+    mount.act(edit body)
+    thread = if mount.fitting(bench.body) is :thread(line) { some(line) } else { none }
+    holds.push(Hold { forces: body.forces, thread })
+  }
+
+  var body = copy moved
+  hands.act(edit body)
+  holds + [Hold { forces: body.forces }]
+}
+
 fn peak_by_piece(body: Body) -> List<F64> {
   stresses = body.stresses()
   body.mesh.pieces().map(piece => piece.map(node => stresses[node].orders()).max() else 0.0)
