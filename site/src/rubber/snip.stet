@@ -39,15 +39,21 @@ pub fn snipped(body: Body, blade: Segment, spared: Set<Int> = Set()) -> Body? {
 
   positions = cutting.marks.map(mark => mark.now)
   nodes = cutting.marks.map(mark => mark.cast)
-  least_area = 0.001 * body.grain * body.grain
   triangles.retain(triangle => {
     spared.has(triangle.a)
-      or (triangle.area(nodes) > least_area and not spans(triangle, positions, blade))
+      or not (cutting.has_flattened(triangle, nodes) or spans(triangle, positions, blade))
   })
 
   var mesh = Mesh { nodes, triangles }
   sever_necks(edit mesh, body.rim, body.grain)
   swept(mesh, positions, body.grain)
+}
+
+// Whether the cut has left a triangle with next to no area. One that was cast as thin as that, and
+// is clear of the slot, is part of its letter.
+fn Cutting.has_flattened(self, triangle: Triangle, nodes: [Point]) -> Bool {
+  triangle.area(nodes) <= 0.001 * @grain * @grain
+    and triangle.corners().any(node => @marks[node].clearance <= 0.0)
 }
 
 fn spans(triangle: Triangle, positions: [Point], blade: Segment) -> Bool {
