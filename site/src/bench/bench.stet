@@ -8,7 +8,7 @@ import ../plane/rect { Rect }
 import ../rubber/blade { Blade }
 import ../rubber/body { Body, top_speed }
 import ../rubber/contact { Contacts, keep_inside, steps_per_search }
-import ../rubber/piece { Piece }
+import ../rubber/piece { Piece, pieces_of }
 import ../rubber/snip { snipped }
 import ./carriage { Carriage, carriages }
 import ./fitting { Fitting }
@@ -162,7 +162,8 @@ fn Bench.snip(edit self, blade: Blade) {
   @contacts = Contacts(cut)
   @mounts = @mounts.filter_map(mount => mount.refitted(cut))
   @carriages = @carriages.filter_map(carriage => carriage.refitted(cut))
-  @seats = seats(cut, @rig.play).filter(seat => @seats.any(other => other.has_shape_of(seat)))
+  pieces = pieces_of(cut)
+  @seats = @seats.filter_map(seat => seat.refitted(cut, pieces))
   @hands.refit(cut)
   @body = cut
 }

@@ -34,13 +34,20 @@ pub Seat is Bytes
 // `play` is how far any spot on a capital can stray from its place.
 pub fn seats(body: Body, play: F64) -> List<Seat> {
   pieces_of(body).map(piece => Seat {
-    outline: piece.rim.map(edge => body.mesh.nodes[edge.from]),
+    outline: outline_of(piece, body),
     play: play * min(piece.size() / capital_size, 1.0).powi(2),
     piece,
   })
 }
 
-pub fn Seat.has_shape_of(self, other: Seat) -> Bool { @outline == other.outline }
+fn outline_of(piece: Piece, body: Body) -> List<Point> {
+  piece.rim.map(edge => body.mesh.nodes[edge.from])
+}
+
+// The same seat after a snip, among the pieces that are left, unless its own was cut.
+pub fn Seat.refitted(self, body: Body, pieces: [Piece]) -> Seat? {
+  Seat { ..self, piece: try pieces.first_where(piece => outline_of(piece, body) == @outline) }
+}
 
 pub fn Seat.yield_to(edit self, body: Body, hands: [Point]) {
   is_in_hand = hands.any(hand => {
