@@ -2,6 +2,7 @@ import ../lettering/alphabet
 import ../plane/ring { winding }
 import ../rubber/element { orders_per_stress }
 import ../rubber/samples { orders_at, peak_orders }
+import ./playing { snip }
 
 fn bench_of(text: Str, rig: Rig, load: Percent, face: Typeface = :sans) -> Bench {
   var bench = Bench(Word.read(text), face, rig)
@@ -163,6 +164,18 @@ test "a cut thread drops its own letter, and no other" {
   })
 
   expect drops[0] > 0.3 and drops[1] < 0.05
+}
+
+test "a thread doesn't jump to a part that was cut loose, when a tap takes the rubber at its knot" {
+  var bench = bench_of("I", :threads, 50)
+  :thread(thread) = bench.mounts[0].fitting(bench.body) else panic("it's hanging")
+  (below, above) = (thread.to + Point(0.0, 0.001), thread.to - Point(0.0, 0.014))
+  snip(edit bench, below - Point(0.3, 0.0), below + Point(0.3, 0.0))
+  snip(edit bench, above, above)
+  run(edit bench, 3s)
+  stem = bench.body.mesh.pieces().max_by(piece => piece.size) else panic("there's rubber")
+  foot = Rect.around(stem.map(node => bench.body.positions[node])).bottom
+  expect foot.is_near(bench.in_sight().bottom, 0.01)
 }
 
 test "a hand can carry a hanging letter out of its seat, and it goes back when it's let go" {
