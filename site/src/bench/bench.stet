@@ -84,7 +84,7 @@ pub fn Bench.set_rig(edit self, rig: Rig) {
 
 fn Bench.is_anchored(self, piece: Piece) -> Bool {
   @seats.any(seat => seat.piece == piece)
-    or (@rig == :pins and @mounts.any(mount => mount.is_on(@body, piece)))
+    or (@rig == :pins and @mounts.any(mount => mount.is_on(piece)))
 }
 
 fn Bench.rail_y(self) -> F64 { @word_bounds.top - rail_height }
@@ -154,18 +154,18 @@ fn Bench.snip(edit self, blade: Blade) {
   }
 
   for mount in @mounts.filter(mount => mount.is_cut_by(@body, blade)) {
-    @seats = @seats.filter(seat => not mount.is_on(@body, seat.piece))
+    @seats = @seats.filter(seat => not mount.is_on(seat.piece))
   }
 
   @mounts = @mounts.filter(mount => not mount.is_cut_by(@body, blade))
   cut = snipped(@body, blade.line, spared: blade.spared) else return
-  @contacts = Contacts(cut)
+  @contacts = Contacts(cut.body)
   @mounts = @mounts.filter_map(mount => mount.refitted(cut))
   @carriages = @carriages.filter_map(carriage => carriage.refitted(cut))
-  pieces = pieces_of(cut)
-  @seats = @seats.filter_map(seat => seat.refitted(cut, pieces))
+  pieces = pieces_of(cut.body)
+  @seats = @seats.filter_map(seat => seat.refitted(cut.body, pieces))
   @hands.refit(cut)
-  @body = cut
+  @body = cut.body
 }
 
 // Whether anything has been cut, or a clamp put on or taken off, since an earlier state.

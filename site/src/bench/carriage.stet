@@ -6,6 +6,7 @@ import ../plane/point { Point, Segment }
 import ../rubber/body { Body }
 import ../rubber/patch { Patch }
 import ../rubber/piece { Piece, pieces_of }
+import ../rubber/snip { Cut }
 import ./fitting { Fitting }
 import ./rig { Squeeze }
 
@@ -54,8 +55,8 @@ fn stem_of(body: Body, piece: Piece) -> Segment? {
   stem
 }
 
-pub fn Carriage.refitted(self, body: Body) -> Carriage? {
-  Carriage { one: try @one.refitted(body), other: try @other.refitted(body) }
+pub fn Carriage.refitted(self, cut: Cut) -> Carriage? {
+  Carriage { one: try @one.refitted(cut), other: try @other.refitted(cut) }
 }
 
 pub fn Carriage.act(self, edit body: Body, squeeze: Squeeze) {

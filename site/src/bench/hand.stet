@@ -5,6 +5,7 @@ import math { pi }
 import ../plane/point { Point, Segment }
 import ../rubber/body { Body, top_speed }
 import ../rubber/patch { Patch, Pose }
+import ../rubber/snip { Cut }
 
 pub const finger_radius = 0.06
 
@@ -81,12 +82,12 @@ fn way_out(body: Body, from: Point, way: Point) -> Point? {
   exit
 }
 
-pub fn Pinch.refitted(self, body: Body) -> Pinch? {
+pub fn Pinch.refitted(self, cut: Cut) -> Pinch? {
   Pinch {
     ..self,
-    grip: try @grip.refitted(body),
-    finger: try @finger.refitted(body),
-    thumb: try @thumb.refitted(body),
+    grip: try @grip.refitted(cut),
+    finger: try @finger.refitted(cut),
+    thumb: try @thumb.refitted(cut),
   }
 }
 

@@ -2,6 +2,7 @@
 import bytes { Bytes }
 import ../plane/point { Point, Segment }
 import ../rubber/body { Body }
+import ../rubber/snip { Cut }
 import ./fitting { Fitting }
 import ./hand { Fingertip, Pinch, finger_radius }
 
@@ -73,17 +74,17 @@ pub fn Hands.blade_of(self, pointer: Int) -> Segment? {
 }
 
 // Takes hold again after a snip, wherever there's still rubber to hold.
-pub fn Hands.refit(edit self, body: Body) {
+pub fn Hands.refit(edit self, cut: Cut) {
   claim every other: Int {
     if @has_scissors(other) { (old self).has_scissors(other) }
   }
 
-  @all = @all.filter_map(hand => hand.refitted(body))
+  @all = @all.filter_map(hand => hand.refitted(cut))
 }
 
-fn Hand.refitted(self, body: Body) -> Hand? {
+fn Hand.refitted(self, cut: Cut) -> Hand? {
   :holding(pinch, reach) = @deed else return self
-  Hand { ..self, deed: :holding(try pinch.refitted(body), reach) }
+  Hand { ..self, deed: :holding(try pinch.refitted(cut), reach) }
 }
 
 pub fn Hands.lift(edit self, pointer: Int) {

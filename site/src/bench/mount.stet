@@ -5,6 +5,7 @@ import ../rubber/blade { Blade }
 import ../rubber/body { Body }
 import ../rubber/patch { Patch, Pose }
 import ../rubber/piece { Piece, pieces_of }
+import ../rubber/snip { Cut }
 import ./fitting { Fitting }
 
 const patch_radius = 0.06
@@ -58,19 +59,17 @@ fn farthest(points: [Point], way: Point) -> Point {
   points.max_by(point => point.dot(way)) else panic("a piece has a core")
 }
 
-pub fn Mount.refitted(self, body: Body) -> Mount? {
-  Mount { ..self, patch: try @patch.refitted(body) }
+pub fn Mount.refitted(self, cut: Cut) -> Mount? {
+  Mount { ..self, patch: try @patch.refitted(cut) }
 }
 
-pub fn Mount.is_on(self, body: Body, piece: Piece) -> Bool {
-  @patch.spot.find_nearest(body.mesh.nodes) is some(node) and piece.nodes.has(node)
-}
+pub fn Mount.is_on(self, piece: Piece) -> Bool { piece.nodes.has(@patch.seed()) }
 
 // A tap that notches one piece passes under the threads of any other.
 pub fn Mount.is_cut_by(self, body: Body, blade: Blade) -> Bool {
   @fitting(body) is :thread(line)
     and line.crossing(blade.line) is not none
-    and blade.notched.all(piece => @is_on(body, piece))
+    and blade.notched.all(piece => @is_on(piece))
 }
 
 pub fn Mount.act(self, edit body: Body) {

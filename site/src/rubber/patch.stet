@@ -4,6 +4,7 @@ import bytes { Bytes }
 import ../plane/point { Point }
 import ./body { Body }
 import ./mesh { Mesh }
+import ./snip { Cut }
 
 // `offset` is from the patch's middle, in the rubber as it was cast. The shares add up to 1.
 data Member { node: Int, share: F64, offset: Point }
@@ -24,8 +25,11 @@ pub data Pose { place: Point, turn: Point = Point(1.0, 0.0) }
 
 // Returns none if there's no rubber at the spot.
 pub fn Patch.around(body: Body, spot: Point, radius: F64) -> Patch? {
+  Patch.grown_from(body, try spot.find_nearest(body.mesh.nodes), spot, radius)
+}
+
+fn Patch.grown_from(body: Body, seed: Int, spot: Point, radius: F64) -> Patch? {
   nodes = body.mesh.nodes
-  seed = try spot.find_nearest(nodes)
   if nodes[seed].distance_to(spot) > body.grain { return none }
 
   weights = joined_nodes(body.mesh, seed, radius).map(node => {
@@ -47,8 +51,16 @@ pub fn Patch.around(body: Body, spot: Point, radius: F64) -> Patch? {
   Patch { spot, firmness, radius, members, lever, spread }
 }
 
-// The same patch after a snip, unless its spot was cut away.
-pub fn Patch.refitted(self, body: Body) -> Patch? { Patch.around(body, @spot, @radius) }
+// The node that it was grown from.
+pub fn Patch.seed(self) -> Int { @members[0].node }
+
+// The same patch after a snip, unless its spot was cut away. It keeps to its own piece, though one
+// that was cut off earlier may have been cast nearer to the spot.
+pub fn Patch.refitted(self, cut: Cut) -> Patch? {
+  own = cut.remains_of_piece(@seed())
+  seed = try own.min_by(node => @spot.distance_to(cut.body.mesh.nodes[node]))
+  Patch.grown_from(cut.body, seed, @spot, @radius)
+}
 
 // Spreads out through the triangles, so that a patch never reaches across a gap.
 fn joined_nodes(mesh: Mesh, seed: Int, radius: F64) -> List<Int> {

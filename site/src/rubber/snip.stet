@@ -18,11 +18,22 @@ const smallest_piece = 6
 data Mark { cast: Point, now: Point, clearance: F64 }
 Mark is vector
 
-// `splits` has the node that was added on each edge that the slot's side crosses.
+// `splits` has the node that was added on each edge that the slot's side crosses, in their order.
 type Cutting { blade: Segment, grain: F64, marks: List<Mark> = [], splits: Map<Edge, Int> = Map() }
 
+// The rubber after a snip. For each of its nodes, `sources` has the number that it had before, or
+// that a neighbor had if it's new.
+pub type Cut { pub readonly body: Body, sources: List<Int>, old_pieces: List<List<Int>> }
+
+// The nodes that are left of the piece which a node was in before the snip.
+pub fn Cut.remains_of_piece(self, old_node: Int) -> List<Int> {
+  piece = @old_pieces.first_where(nodes => nodes.has(old_node)) else panic("it was in a piece")
+  old_nodes = Set.of(piece)
+  List.filled_by(@sources.size, node => node).filter(node => old_nodes.has(@sources[node]))
+}
+
 // Returns none if the blade misses. `spared` has all the nodes of any pieces that it's to leave.
-pub fn snipped(body: Body, blade: Segment, spared: Set<Int> = Set()) -> Body? {
+pub fn snipped(body: Body, blade: Segment, spared: Set<Int> = Set()) -> Cut? {
   var cutting = Cutting { blade, grain: body.grain }
   for node, now in body.positions {
     cutting.marks.push(Mark {
@@ -46,7 +57,15 @@ pub fn snipped(body: Body, blade: Segment, spared: Set<Int> = Set()) -> Body? {
 
   var mesh = Mesh { nodes, triangles }
   sever_necks(edit mesh, body.rim, body.grain)
-  swept(mesh, positions, body.grain)
+  (tidy, kept) = swept(mesh)
+  sources =
+    List.filled_by(body.positions.size, node => node) + cutting.splits.keys().map(edge => edge.from)
+
+  Cut {
+    body: Body.posed(tidy, kept.map(node => positions[node]), body.grain),
+    sources: kept.map(node => sources[node]),
+    old_pieces: body.mesh.pieces(),
+  }
 }
 
 // Whether the cut has left a triangle with next to no area. One that was cast as thin as that, and
@@ -140,8 +159,8 @@ fn Cutting.split(edit self, edge: Edge, share: F64) -> Int {
   @marks.size - 1
 }
 
-// Drops the dust, and numbers the nodes that are left.
-fn swept(mesh: Mesh, positions: [Point], grain: F64) -> Body {
+// Drops the dust, and numbers the nodes that are left. Returns their former numbers too.
+fn swept(mesh: Mesh) -> (Mesh, List<Int>) {
   kept = mesh.pieces().filter(piece => piece.size >= smallest_piece).flat_map(piece => piece)
   var numbers = Map<Int, Int>()
   for number, node in kept { numbers[node] = number }
@@ -153,5 +172,5 @@ fn swept(mesh: Mesh, positions: [Point], grain: F64) -> Body {
     ),
   }
 
-  Body.posed(tidy, kept.map(node => positions[node]), grain)
+  (tidy, kept)
 }

@@ -3,7 +3,7 @@ import ./samples { bar, body_of, grain, orders_at, peak_orders, stretch }
 fn plank() -> Body { body_of([bar(0.0, 0.0, 0.8, 0.3)]) }
 
 fn cut(body: Body, from: Point, to: Point) -> Body {
-  snipped(body, Segment { from, to }) else panic("the blade missed")
+  snipped(body, Segment { from, to })?.body else panic("the blade missed")
 }
 
 fn area_of(body: Body) -> F64 {
@@ -49,7 +49,7 @@ test "no snips add rubber, stress it, or leave any across the blade" (blades: Bl
   for (x1, y1, x2, y2) in blades {
     blade = Segment { from: place(x1, y1), to: place(x2, y2) }
     before = area_of(body)
-    body = snipped(body, blade) else continue
+    body = snipped(body, blade)?.body else continue
     expect -1e-6 < before - area_of(body) < 3.0 * grain * (blade.length() + 3.0 * grain)
     expect body.rim.all(edge => edge.segment(body.positions).crossing(blade) is none)
     for _ in 0..200 { body.step(Point {}) }
@@ -71,7 +71,7 @@ test "a slit that leaves a neck keeps it, and one that would leave a hair goes r
 test "no snips leave two parts joined by a single node" (blades: Blades) {
   var body = plank()
   for (x1, y1, x2, y2) in blades {
-    body = snipped(body, Segment { from: place(x1, y1), to: place(x2, y2) }) else continue
+    body = snipped(body, Segment { from: place(x1, y1), to: place(x2, y2) })?.body else continue
     expect Set.of(body.rim.map(edge => edge.from)).size == body.rim.size
   }
 }
