@@ -1,8 +1,8 @@
 // Taking clamps off. Places are pixels of a 1280 by 800 window.
 import test_tabs { BrowserTab, wait }
 import ../plane/point { Point }
-import ./looking { is_vivid, open_unloaded, scan }
-import ./working { drag_pixels }
+import ./looking { is_vivid, open_unloaded, photograph, scan }
+import ./working { colored_pixels, drag_pixels, pixels_apart }
 
 with test_tabs
 
@@ -27,4 +27,24 @@ test "of two clamps side by side, the one that's pressed comes off" {
   tab.click("Undo")
   press(tab, 700.0, 420.0)
   expect lit_stems(tab) == [false, true]
+}
+
+test "a press on a clamp's wire takes it off, and one that's well clear puts another on" {
+  set_time_limit(240s)
+  tab = open_unloaded("HI")
+  bare = photograph(tab)
+  press(tab, 775.0, 340.0)
+  clamped = photograph(tab)
+  press(tab, 763.0, 298.0)
+  freed = photograph(tab)
+  expect colored_pixels(clamped) > 1000 and colored_pixels(freed) == 0
+  expect pixels_apart(freed, bare) == 0
+
+  tab.click("Undo")
+  expect pixels_apart(photograph(tab), clamped) == 0
+  press(tab, 775.0, 440.0)
+
+  // A pad is gray, and lies on the bare table to the right of the I.
+  image = photograph(tab)
+  expect [340, 390, 440].map(y => image.at(805, y - 75).green > 40) == [true, false, true]
 }
