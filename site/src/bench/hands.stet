@@ -3,6 +3,7 @@ import bytes { Bytes }
 import ../plane/point { Point, Segment }
 import ../rubber/body { Body }
 import ../rubber/snip { Cut }
+import ./clamp { Clamp }
 import ./fitting { Fitting }
 import ./hand { Fingertip, Pinch, finger_radius }
 
@@ -37,6 +38,20 @@ spec fn Hand.holds(self) -> List<(Pinch, Point, Point)> {
 pub spec fn Hands.are_let_go(self) -> Bool { @all.all(hand => hand.pointer is none) }
 
 pub fn Hands.press(edit self, body: Body, pointer: Int, tool: Tool, place: Point) {
+  // A press on a clamp adds nothing. It takes off one clamp that it's on, and none that it's on has a
+  // nearer middle.
+  spec others = (old @all).filter(hand => hand.pointer != pointer)
+  claim if tool == :clamp and others.any(hand => hand.is_clamp_over(body, place)) {
+    any i, gone in others {
+      identical(@all, others[..i] + others[i + 1..])
+        and gone.is_clamp_over(body, place)
+        and not others.any(hand => {
+          hand.is_clamp_over(body, place)
+            and hand.middle_distance(body, place) < gone.middle_distance(body, place)
+        })
+    }
+  }
+
   @cancel(pointer)
   if tool == :clamp and @all.find_where(hand => hand.is_clamp_near(body, place)) is some(clamp) {
     _ = @all.remove(clamp)
@@ -51,6 +66,19 @@ fn deed_for(body: Body, tool: Tool, place: Point) -> Deed? {
   if tool == :snip { return :aiming(place) }
   if Pinch.at(body, place) is some(pinch) { return :holding(pinch, pinch.place(body) - place) }
   if tool == :pinch { :shoving(Fingertip { place }) } else { none }
+}
+
+// It's a clamp from the press that puts it on.
+fn Hand.clamp(self, body: Body) -> Clamp? {
+  if @tool == :clamp and @deed is :holding(pinch, _) { Clamp { span: pinch.span(body) } } else { none }
+}
+
+spec fn Hand.is_clamp_over(self, body: Body, place: Point) -> Bool {
+  @clamp(body) is some(clamp) and clamp.covers(place)
+}
+
+spec fn Hand.middle_distance(self, body: Body, place: Point) -> F64 {
+  if @clamp(body) is some(clamp) { clamp.middle().distance_to(place) } else { 0.0 }
 }
 
 fn Hand.is_clamp_near(self, body: Body, place: Point) -> Bool {

@@ -1,6 +1,7 @@
 // Draws a frame on the canvas. All color is in the frame's picture. What's added here is gray.
 import browser
 import math { tau }
+import ../bench/clamp { Clamp, pad_radius, pads_round, wire_width }
 import ../bench/fitting { Fitting }
 import ../bench/frame { Frame }
 import ../bench/hand { finger_radius }
@@ -64,12 +65,10 @@ fn draw_fitting(pen: Pen, fitting: Fitting, in_sight: Rect, backdrop: u8) {
     :pin(place) => draw_disc(pen, place, pad_radius)
     :blade(line) => draw_blade(pen, line)
     :pinch(span) => draw_pads(pen, span)
-    :clamp(span) => draw_clamp(pen, span)
+    :clamp(span) => draw_clamp(pen, Clamp { span })
     :fingertip(place) => draw_disc(pen, place, finger_radius)
   }
 }
-
-const pad_radius = 0.022
 
 fn draw_thread(pen: Pen, line: Segment, backdrop: u8) {
   draw_lines(pen, [line], 0.005, gray(gray_to_show(170, backdrop)))
@@ -85,20 +84,19 @@ fn draw_blade(pen: Pen, line: Segment) {
 }
 
 fn draw_pads(pen: Pen, span: Segment) {
-  out = span.direction() * pad_radius
-  draw_disc(pen, span.from - out, pad_radius)
-  draw_disc(pen, span.to + out, pad_radius)
+  pads = pads_round(span)
+  draw_disc(pen, pads.from, pad_radius)
+  draw_disc(pen, pads.to, pad_radius)
 }
 
-// A clamp's two pads are joined by a bow of wire.
-fn draw_clamp(pen: Pen, span: Segment) {
-  (middle, way) = (span.at(0.5), span.direction())
+fn draw_clamp(pen: Pen, clamp: Clamp) {
+  (middle, way) = (clamp.middle(), clamp.span.direction())
   angle = way.y.atan2(way.x)
   pen.begin_path()
-  pen.arc(middle.x, middle.y, span.length() / 2.0 + pad_radius, angle, angle + tau / 2.0)
-  stroke(pen, 0.018, gray(40))
-  stroke(pen, 0.009, gray(200))
-  draw_pads(pen, span)
+  pen.arc(middle.x, middle.y, clamp.bow_radius(), angle, angle + tau / 2.0)
+  stroke(pen, wire_width, gray(40))
+  stroke(pen, wire_width / 2.0, gray(200))
+  draw_pads(pen, clamp.span)
 }
 
 fn draw_disc(pen: Pen, middle: Point, radius: F64) {
