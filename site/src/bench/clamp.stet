@@ -1,8 +1,13 @@
 // The shape of a clamp, which is both what's drawn and what's pressed to take it off.
 import ../plane/point { Point, Segment }
+import ./hand { finger_radius }
 
 pub const pad_radius = 0.022
 pub const wire_width = 0.018
+
+// How far a press can miss the wire, or the rubber that's being squeezed.
+const wire_leeway = 0.02
+const span_leeway = 1.5 * finger_radius
 
 // A pad lies just past each end of the span, and a half circle of wire joins them on its right.
 pub data Clamp { span: Segment }
@@ -24,3 +29,9 @@ pub fn Clamp.gap_to(self, place: Point) -> F64 {
 }
 
 pub fn Clamp.covers(self, place: Point) -> Bool { @gap_to(place) <= 0.0 }
+
+// The gap, if it's small enough for a press there to be meant for this clamp.
+pub fn Clamp.near_miss(self, place: Point) -> F64? {
+  gap = @gap_to(place)
+  if gap < wire_leeway or @span.distance_to(place) < span_leeway { gap } else { none }
+}

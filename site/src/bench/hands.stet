@@ -5,7 +5,7 @@ import ../rubber/body { Body }
 import ../rubber/snip { Cut }
 import ./clamp { Clamp }
 import ./fitting { Fitting }
-import ./hand { Fingertip, Pinch, finger_radius }
+import ./hand { Fingertip, Pinch }
 
 pub type Tool = pinch | clamp | snip
 
@@ -38,22 +38,16 @@ spec fn Hand.holds(self) -> List<(Pinch, Point, Point)> {
 pub spec fn Hands.are_let_go(self) -> Bool { @all.all(hand => hand.pointer is none) }
 
 pub fn Hands.press(edit self, body: Body, pointer: Int, tool: Tool, place: Point) {
-  // A press on a clamp adds nothing. It takes off one clamp that it's on, and none that it's on has a
-  // nearer middle.
+  // A press on a clamp takes off just that one, and adds nothing.
   spec others = (old @all).filter(hand => hand.pointer != pointer)
   claim if tool == :clamp and others.any(hand => hand.is_clamp_over(body, place)) {
-    any i, gone in others {
-      identical(@all, others[..i] + others[i + 1..])
-        and gone.is_clamp_over(body, place)
-        and not others.any(hand => {
-          hand.is_clamp_over(body, place)
-            and hand.middle_distance(body, place) < gone.middle_distance(body, place)
-        })
+    any i in 0..others.size {
+      is_pressed(others, i, body, place) and identical(@all, others[..i] + others[i + 1..])
     }
   }
 
   @cancel(pointer)
-  if tool == :clamp and @all.find_where(hand => hand.is_clamp_near(body, place)) is some(clamp) {
+  if tool == :clamp and @find_pressed_clamp(body, place) is some(clamp) {
     _ = @all.remove(clamp)
     return
   }
@@ -70,21 +64,43 @@ fn deed_for(body: Body, tool: Tool, place: Point) -> Deed? {
 
 // It's a clamp from the press that puts it on.
 fn Hand.clamp(self, body: Body) -> Clamp? {
-  if @tool == :clamp and @deed is :holding(pinch, _) { Clamp { span: pinch.span(body) } } else { none }
+  if @tool == :clamp and @deed is :holding(pinch, _) {
+    Clamp { span: pinch.span(body) }
+  } else {
+    none
+  }
 }
 
-spec fn Hand.is_clamp_over(self, body: Body, place: Point) -> Bool {
+fn Hand.is_clamp_over(self, body: Body, place: Point) -> Bool {
   @clamp(body) is some(clamp) and clamp.covers(place)
 }
 
-spec fn Hand.middle_distance(self, body: Body, place: Point) -> F64 {
-  if @clamp(body) is some(clamp) { clamp.middle().distance_to(place) } else { 0.0 }
+fn Hand.middle_distance(self, body: Body, place: Point) -> F64 {
+  if @clamp(body) is some(clamp) { clamp.middle().distance_to(place) } else { F64.infinity() }
 }
 
-fn Hand.is_clamp_near(self, body: Body, place: Point) -> Bool {
-  @pointer is none
-    and @deed is :holding(pinch, _)
-    and pinch.span(body).distance_to(place) < 1.5 * finger_radius
+// Whether a place is on this clamp, and on none whose middle is nearer.
+spec fn is_pressed(hands: [Hand], i: Int, body: Body, place: Point) -> Bool {
+  0 <= i < hands.size and hands[i].is_clamp_over(body, place) and not hands.any(other => {
+    other.is_clamp_over(body, place)
+      and other.middle_distance(body, place) < hands[i].middle_distance(body, place)
+  })
+}
+
+// A press that isn't on any clamp may still be close enough to one.
+fn Hands.find_pressed_clamp(self, body: Body, place: Point) -> Int? {
+  claim if @all.any(hand => hand.is_clamp_over(body, place)) {
+    result is some(i) and is_pressed(@all, i, body, place)
+  }
+
+  indexes = List.filled_by(@all.size, i => i)
+  under = indexes.filter(i => @all[i].is_clamp_over(body, place))
+  if not under.is_empty() {
+    return under.min_by(i => @all[i].middle_distance(body, place))
+  }
+
+  gaps = indexes.filter_map(i => (i, try (try @all[i].clamp(body)).near_miss(place)))
+  (try gaps.min_by(((_, gap)) => gap)).0
 }
 
 pub fn Hands.move(edit self, pointer: Int, place: Point) {
