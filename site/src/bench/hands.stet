@@ -87,7 +87,7 @@ spec fn is_pressed(hands: [Hand], i: Int, body: Body, place: Point) -> Bool {
   })
 }
 
-// A press that isn't on any clamp may still be close enough to one.
+// A press that isn't on any clamp takes the one that it misses by least, if that's close enough.
 fn Hands.find_pressed_clamp(self, body: Body, place: Point) -> Int? {
   claim if @all.any(hand => hand.is_clamp_over(body, place)) {
     result is some(i) and is_pressed(@all, i, body, place)

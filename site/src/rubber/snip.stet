@@ -18,7 +18,7 @@ const smallest_piece = 6
 data Mark { cast: Point, now: Point, clearance: F64 }
 Mark is vector
 
-// `splits` has the node that was added on each edge that the slot's side crosses, in their order.
+// `splits` has the node that was added on each edge that the slot's side crosses, oldest first.
 type Cutting { blade: Segment, grain: F64, marks: List<Mark> = [], splits: Map<Edge, Int> = Map() }
 
 // The rubber after a snip. For each of its nodes, `sources` has the number that it had before, or
