@@ -41,6 +41,8 @@ test "text that can't be cast clears the table, and says why" {
   for (text, notice) in [
     ("a虹", "There’s no mold for “虹”. Try Latin, Greek or Cyrillic letters."),
     ("abcdefghijklm", "The table has room for 12 characters. Try a shorter word."),
+    ("abcdefghijklm♥", "There’s no mold for “♥”. Try Latin, Greek or Cyrillic letters."),
+    ("abcdefghijkl ", "The table has room for 12 characters. Try a shorter word."),
     (" ", "Type a word, and it will be cast in rubber."),
     ("", "Type a word, and it will be cast in rubber."),
   ] {

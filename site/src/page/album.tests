@@ -33,6 +33,20 @@ test "F freezes in the middle of a pinch, but not while it's being typed" {
   expect tab.value("Your word") == "f"
 }
 
+test "holding F down takes one picture" {
+  tab = open_unloaded("I")
+  tab.focus(canvas())
+  tab.key_down("f")
+  for _ in 0..3 {
+    wait(100ms)
+    tab.key_repeat("f")
+  }
+
+  tab.key_up("f")
+  wait(1s)
+  expect thumbnails(tab) == ["Picture 1: I"]
+}
+
 fn size_of_canvas(tab: BrowserTab) -> (Int, Int) {
   box = tab.bounding_box(canvas())
   (box.width.round().to_int_clamped(), box.height.round().to_int_clamped())
@@ -108,6 +122,20 @@ fn discard_picture(tab: BrowserTab, thumbnail: Str) {
   tab.press_in(thumbnail, "enter")
   tab.click("Discard")
   wait(100ms)
+}
+
+test "a discarded picture's number isn't given out again until a reload" {
+  set_time_limit(120s)
+  tab = open_unloaded("I")
+  for _ in 0..3 { freeze_word(tab, "I") }
+  discard_picture(tab, "Picture 3: I")
+  freeze_word(tab, "I")
+  expect thumbnails(tab) == ["Picture 4: I", "Picture 2: I", "Picture 1: I"]
+  discard_picture(tab, "Picture 4: I")
+  tab.reload()
+  expect becomes_true(5s, () => thumbnails(tab).size == 2)
+  freeze_word(tab, "I")
+  expect thumbnails(tab) == ["Picture 3: I", "Picture 2: I", "Picture 1: I"]
 }
 
 // Any of these might have a meaning in the name that a picture is kept under.

@@ -37,3 +37,16 @@ test "spinning moves the dark bands, until a hand stops it" {
   wait(200ms)
   expect tab.value("Turn both") == "45"
 }
+
+test "Spin goes on while the front filter is turned, and keeps the angle that's set" {
+  tab = open_unloaded("I")
+  tab.click("Spin")
+  tab.click("Parallel")
+  tab.type("Turn front", "30")
+  for _ in 0..3 {
+    before = tab.value("Turn both")
+    wait(300ms)
+    expect tab.value("Turn both") != before and tab.value("Turn front") == "30"
+    expect tab.attribute("Spin", "aria-pressed") == "true"
+  }
+}

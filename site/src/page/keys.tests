@@ -16,13 +16,14 @@ fn open_at_table(tool: Str) -> BrowserTab {
   tab
 }
 
-test "Tab reaches the table, where Space pinches a letter and lets it go" {
+test "Tab reaches the table, where Space or Enter pinches a letter and lets it go" {
+  key = each("space", "enter")
   tab = open_at_table("Pinch")
   expect tab.is_focused(canvas())
-  tab.press("space")
+  tab.press(key)
   wait(500ms)
   expect scan(tab, from: 0.47, to: 0.53).count(is_vivid) > 10
-  tab.press("space")
+  tab.press(key)
   wait(4s)
   expect scan(tab, from: 0.4, to: 0.6).all(is_dark)
 }

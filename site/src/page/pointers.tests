@@ -1,5 +1,6 @@
 import test_tabs { BrowserTab, wait }
-import ./looking { canvas, is_dark, is_vivid, open_unloaded, point_at, scan }
+import ./looking { canvas, is_dark, is_vivid, open_unloaded, photograph, point_at, scan }
+import ./working { colored_pixels, pixels_apart }
 
 with test_tabs
 
@@ -68,6 +69,25 @@ test "two fingers pinch at once, and an interruption leaves no clamp behind" {
   tab.cancel_touch()
   wait(4s)
   expect [0.35, 0.65].all(down => scan(tab, down, 0.47, 0.53).all(is_dark))
+}
+
+// The press is on the I, at (775, 340) in a window of 1280 by 800.
+test "a press that's under way when the window loses the focus leaves no cut and no clamp" {
+  set_time_limit(120s)
+  tab = open_unloaded("HI")
+  untouched = photograph(tab)
+  tab.click(each("Snip", "Clamp"))
+  tab.point_at(canvas(), 775.0, 340.0 - 75.0)
+  tab.pointer_down()
+  wait(500ms)
+
+  // Hiding a tab takes the focus from its window.
+  tab.hide()
+  tab.show()
+  tab.pointer_up()
+  wait(10s)
+  after = photograph(tab)
+  expect pixels_apart(after, untouched) == 0 and colored_pixels(after) == 0
 }
 
 test "a word that's typed in the middle of a pinch isn't held" {

@@ -1,6 +1,9 @@
 // Cuts and clamps are the player's work, so only a real change should take them away.
 import test_tabs { BrowserTab, css, wait }
+import ../plane/point { Point }
+import ../plane/rect { Rect }
 import ./looking { open_unloaded, photograph, point_at }
+import ./working { colored_pixels, controls, drag_pixels, pixels_apart, pixels_apart_in }
 
 with test_tabs
 
@@ -46,4 +49,31 @@ test "no button that's already chosen changes what's on the table" {
 
   // A recast would hide what the buttons after it do, so the typeface's comes last.
   expect chosen.reversed().filter(button => pixels_changed(tab, button) > 0) == []
+}
+
+// Places are pixels of a 1280 by 800 window.
+test "a change of rig keeps a notch and takes off a clamp, and Undo brings back both" {
+  set_time_limit(120s)
+  notch = Rect { left: 765.0, top: 410.0, right: 790.0, bottom: 430.0 }
+  letter_h = Rect { left: 450.0, top: 200.0, right: 730.0, bottom: 490.0 }
+  tab = open_unloaded("HI")
+  drag_pixels(tab, "Snip", Point(775.0, 420.0), Point(775.0, 420.0))
+  drag_pixels(tab, "Clamp", Point(685.0, 420.0), Point(685.0, 420.0))
+  wait(6s)
+  worked = photograph(tab)
+  tab.click("Pinned")
+  wait(1s)
+  pinned = photograph(tab)
+  expect colored_pixels(worked) > 1000 and colored_pixels(pinned) == 0
+
+  tab.click("Undo")
+  expect controls(tab)[2] == "In a vise" and pixels_apart(photograph(tab), worked) == 0
+
+  // Beside a fresh word on pins, the I has its notch, and the H has nothing extra.
+  tab.click("Pinned")
+  tab.click("Recast")
+  wait(1s)
+  fresh = photograph(tab)
+  expect pixels_apart_in(notch, pinned, fresh) > 20
+  expect pixels_apart_in(letter_h, pinned, fresh) == 0
 }

@@ -124,3 +124,12 @@ test "two tabs that freeze at once each keep their own table" {
     expect controls(tabs[0])[0] == word
   }
 }
+
+test "a thaw leaves the chosen tool alone" {
+  tab = open_unloaded("I")
+  tab.click("Snip")
+  freeze(tab)
+  tab.click("Clamp")
+  thaw(tab, "Picture 1: I")
+  expect tab.texts(css("[aria-label=Tools] [aria-pressed=true]")) == ["Clamp"]
+}
