@@ -1,7 +1,7 @@
 // Handles words roughly, by the commands that the page sends.
 import random { Rng }
 import ./bench/fitting { Fitting }
-import ./bench/tangles { Hole, holes_of }
+import ./bench/tangle_helpers { Hole, holes_of }
 import ./rubber/body { Body }
 
 const canvas_aspect = 2.0

@@ -1,17 +1,12 @@
 import ../lettering/alphabet
 import ../plane/ring { winding }
 import ../rubber/element { orders_per_stress }
-import ../rubber/samples { orders_at, peak_orders }
-import ./playing { snip }
+import ../rubber/shape_helpers { orders_at, peak_orders }
+import ./clock_helpers { hold }
+import ./snip_helpers { snip }
 
-fn bench_of(text: Str, rig: Rig, load: Percent, face: Typeface = :sans) -> Bench {
-  var bench = Bench(Word.read(text), face, rig)
-  bench.adjust(load, 2.0)
-  bench
-}
-
-fn run(edit bench: Bench, time: Duration) {
-  for _ in 0..time.ms() * ticks_per_second / 1000 { bench.tick() }
+fn bench_of(text: Str, rig: Rig, face: Typeface = :sans) -> Bench {
+  Bench(Word.read(text), face, rig)
 }
 
 // Has contact worked out afresh, from how the rubber lies now.
@@ -66,8 +61,8 @@ fn is_tangled(body: Body) -> Bool {
 }
 
 test "no rig stresses a word until there's a load" {
-  var bench = bench_of("Ti.é", each(Rig.all), 0, each(Typeface.all))
-  run(edit bench, 200ms)
+  var bench = bench_of("Ti.é", each(Rig.all), each(Typeface.all))
+  hold(edit bench, 0, 200ms)
   expect peak_orders(bench.body) < 1e-6
 }
 
@@ -77,24 +72,25 @@ test "no character presses on itself or its neighbor as it's cast" {
   (face, length) = (each(Typeface.all), each(4, 7, 12))
   for characters in alphabet.characters.chunks(length) {
     var bench = Bench(Word { characters: characters.list() }, face, :pins)
-    run(edit bench, 10ms)
+    hold(edit bench, 0, 10ms)
     expect (characters, peak_orders(bench.body) < 1e-6) == (characters, true)
   }
 }
 
 test "a full load lights every letter, and taking it off leaves them dark" {
   set_time_limit(120s)
-  var bench = bench_of("ROW", each(Rig.all), 100)
-  run(edit bench, 1s)
+  var bench = bench_of("ROW", each(Rig.all))
+  hold(edit bench, 100, 1s)
   expect peak_by_piece(bench.body).all(orders => orders > 3.0) and not is_tangled(bench.body)
-  bench.adjust(0, 2.0)
-  run(edit bench, 8s)
+
+  // A bench that looked settled too soon would stir again, so the clock is kept going.
+  hold(edit bench, 0, 8s, stops_once_settled: false)
   expect bench.is_settled() and peak_orders(bench.body) < 0.0005
 }
 
 test "a hanging stem carries the weight of the rubber below" {
-  var bench = bench_of("I", :threads, 100)
-  run(edit bench, 5s)
+  var bench = bench_of("I", :threads)
+  hold(edit bench, 100, 5s)
 
   // The rim's nodes are a little heavier than their share of the area.
   expected = orders_per_stress * Rig.threads.weight(100).y * 0.3
@@ -102,63 +98,60 @@ test "a hanging stem carries the weight of the rubber below" {
 }
 
 test "a letter has a pin for each foot, and a thread for each shoulder" {
-  expect ["I", "H", "T", "A", "i"].map(text => bench_of(text, :pins, 0).mounts.size)
-    == [1, 2, 1, 2, 2]
-  expect ["I", "H", "T", "A"].map(text => bench_of(text, :threads, 0).mounts.size) == [1, 2, 2, 1]
+  expect ["I", "H", "T", "A", "i"].map(text => bench_of(text, :pins).mounts.size) == [1, 2, 1, 2, 2]
+  expect ["I", "H", "T", "A"].map(text => bench_of(text, :threads).mounts.size) == [1, 2, 2, 1]
 }
 
 test "stress leaps to the letter that a bent one touches, and to no other" {
-  var bench = bench_of("III", :pins, 0)
+  var bench = bench_of("III", :pins)
   top = bench.word_bounds.at(Point(0.5, 0.1))
   bench.press(1, :pinch, top)
   bench.move(1, top + Point(0.2, 0.0))
-  run(edit bench, 1s)
+  hold(edit bench, 0, 1s)
   peaks = peak_by_piece(bench.body)
   expect peaks[0] < 1e-6 and peaks[1] > 3.0 and peaks[2] > 1.0
 }
 
 test "a flick sets every letter ringing" {
-  var bench = bench_of("LO", each(Rig.all), 0)
+  var bench = bench_of("LO", each(Rig.all))
   bench.flick()
-  run(edit bench, 50ms)
+  hold(edit bench, 0, 50ms)
   expect peak_by_piece(bench.body).all(orders => orders > 1.0)
 }
 
-fn draw_blade(edit bench: Bench, from: Point, to: Point) {
-  bench.press(9, :snip, bench.word_bounds.at(from))
-  bench.move(9, bench.word_bounds.at(to))
-  bench.lift(9)
-}
-
 test "a letter that's cut in two keeps its pin, and stays dark" {
-  var bench = bench_of("I", :pins, 0)
-  draw_blade(edit bench, Point(-0.5, 0.83), Point(1.5, 0.83))
-  run(edit bench, 200ms)
+  var bench = bench_of("I", :pins)
+  word = bench.word_bounds
+  snip(edit bench, word.at(Point(-0.5, 0.83)), word.at(Point(1.5, 0.83)))
+  hold(edit bench, 0, 200ms)
   expect bench.body.mesh.pieces().size == 2 and bench.mounts.size == 1
   expect peak_orders(bench.body) < 1e-6
 }
 
 test "a letter whose thread is cut falls to the foot of the screen" {
-  var bench = bench_of("I", :threads, 50)
-  draw_blade(edit bench, Point(-0.5, -0.2), Point(1.5, -0.2))
-  run(edit bench, 3s)
+  var bench = bench_of("I", :threads)
+  word = bench.word_bounds
+  snip(edit bench, word.at(Point(-0.5, -0.2)), word.at(Point(1.5, -0.2)))
+  hold(edit bench, 50, 3s)
   expect Rect.around(bench.body.positions).bottom.is_near(bench.in_sight().bottom, 0.01)
 }
 
 test "a letter that's notched in the vise stays upright and lit" {
-  var bench = bench_of("Tip", :vise, 55)
-  run(edit bench, 500ms)
-  draw_blade(edit bench, Point(0.8, 0.1), Point(0.8, 0.3))
-  run(edit bench, 1s)
+  var bench = bench_of("Tip", :vise)
+  hold(edit bench, 55, 500ms)
+  word = bench.word_bounds
+  snip(edit bench, word.at(Point(0.8, 0.1)), word.at(Point(0.8, 0.3)))
+  hold(edit bench, 55, 1s)
   expect bench.seats.size == 3 and bench.carriages.size == 3
   expect Rect.around(bench.body.positions).height() > 0.9 * bench.word_bounds.height()
   expect peak_by_piece(bench.body)[3] > 3.0
 }
 
 test "a cut thread drops its own letter, and no other" {
-  var bench = bench_of("I I", :threads, 50)
-  draw_blade(edit bench, Point(-0.2, -0.2), Point(0.4, -0.2))
-  run(edit bench, 1s)
+  var bench = bench_of("I I", :threads)
+  word = bench.word_bounds
+  snip(edit bench, word.at(Point(-0.2, -0.2)), word.at(Point(0.4, -0.2)))
+  hold(edit bench, 50, 1s)
   drops = bench.body.mesh.pieces().map(piece => {
     bench.body.positions[piece[0]].y - bench.body.mesh.nodes[piece[0]].y
   })
@@ -167,45 +160,45 @@ test "a cut thread drops its own letter, and no other" {
 }
 
 test "a thread doesn't jump to a part that was cut loose, when a tap takes the rubber at its knot" {
-  var bench = bench_of("I", :threads, 50)
+  var bench = bench_of("I", :threads)
   :thread(thread) = bench.mounts[0].fitting(bench.body) else panic("it's hanging")
   (below, above) = (thread.to + Point(0.0, 0.001), thread.to - Point(0.0, 0.014))
   snip(edit bench, below - Point(0.3, 0.0), below + Point(0.3, 0.0))
   snip(edit bench, above, above)
-  run(edit bench, 3s)
+  hold(edit bench, 50, 3s)
   stem = bench.body.mesh.pieces().max_by(piece => piece.size) else panic("there's rubber")
   foot = Rect.around(stem.map(node => bench.body.positions[node])).bottom
   expect foot.is_near(bench.in_sight().bottom, 0.01)
 }
 
 test "a hand can carry a hanging letter out of its seat, and it goes back when it's let go" {
-  var bench = bench_of("I", :threads, 0)
+  var bench = bench_of("I", :threads)
   middle = bench.word_bounds.middle()
   bench.press(1, :pinch, middle)
   bench.move(1, middle + Point(0.3, -0.3))
-  run(edit bench, 1s)
+  hold(edit bench, 0, 1s)
   expect Rect.around(bench.body.positions).middle().distance_to(middle) > 0.3
   bench.lift(1)
-  run(edit bench, 3s)
+  hold(edit bench, 0, 3s)
   expect Rect.around(bench.body.positions).middle().distance_to(middle) < 0.01
 }
 
 test "a poke and a drag each light a letter, in every rig" {
-  var bench = bench_of("T", each(Rig.all), 0)
+  var bench = bench_of("T", each(Rig.all))
 
   // The first is on the bare table above the T's arm, and the second is on the arm.
   bench.press(1, :pinch, bench.word_bounds.at(Point(0.1, each(-0.2, 0.1))))
   bench.move(1, bench.word_bounds.at(Point(0.1, 0.8)))
-  run(edit bench, 300ms)
+  hold(edit bench, 0, 300ms)
   expect peak_orders(bench.body) > 3.0
 }
 
 test "a letter that's held against the next goes on pressing it, however long it's left" {
-  var bench = bench_of("II", :pins, 0)
+  var bench = bench_of("II", :pins)
   top = bench.word_bounds.at(Point(0.25, 0.1))
   bench.press(1, :clamp, top)
   bench.move(1, top + Point(0.1, 0.0))
   bench.lift(1)
-  run(edit bench, 3s)
+  hold(edit bench, 0, 3s)
   expect peak_by_piece(bench.body)[1] > 1.0
 }

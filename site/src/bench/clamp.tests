@@ -4,7 +4,7 @@ import ../lettering/alphabet
 import ../lettering/typeface { Typeface }
 import ../lettering/word { Word }
 import ./bench { Bench }
-import ./playing { hold }
+import ./clock_helpers { hold }
 import ./rig { Rig }
 
 fn spans_on(bench: Bench) -> List<Segment> {

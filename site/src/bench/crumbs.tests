@@ -4,34 +4,10 @@ import ../lettering/typeface { Typeface }
 import ../plane/point { Point }
 import ../plane/rect { Rect }
 import ../rubber/mesh { Mesh }
-import ./bench { Bench }
-import ./rig { Percent, Rig }
-
-pub fn table_of(text: Str, face: Typeface = :sans, rig: Rig = :vise) -> Table {
-  Table { text, face, bench: Bench(Word.read(unicode.nfc(text)), face, rig) }
-}
-
-pub fn hold(edit table: Table, load: Percent, ticks: Int) {
-  table.bench.adjust(load, 2.0)
-  for _ in 0..ticks { table.bench.tick() }
-}
-
-pub fn snip(edit table: Table, from: Point, to: Point) {
-  table.bench.press(1, :snip, from)
-  table.bench.move(1, to)
-  table.bench.lift(1)
-}
-
-// Where each piece is now.
-pub fn boxes_of(table: Table) -> List<Rect> {
-  body = table.bench.body
-  body.mesh.pieces().map(nodes => Rect.around(nodes.map(node => body.positions[node])))
-}
-
-// Cuts level through a box, at this share of the way down it.
-pub fn cut_across(edit table: Table, box: Rect, down: F64) {
-  snip(edit table, box.at(Point(-0.05, down)), box.at(Point(1.05, down)))
-}
+import ./clock_helpers { hold }
+import ./rig { Rig }
+import ./snip_helpers { snip, snip_across }
+import ./table_helpers { boxes_of, table_of }
 
 // How many pieces there are, and how many of those are crumbs.
 fn counts(table: Table) -> (Int, Int) { (boxes_of(table).size, crumbs_on(table).size) }
@@ -61,16 +37,16 @@ expect crumbs_on(Table { ..table_of(""), text: "♥" }).is_empty()
 test "a part of an I is a crumb up to the limit, whatever load is on it" {
   (down, crumbs) = each((0.25, 1), (0.44, 1), (0.456, 0), (0.5, 0), (0.544, 0), (0.56, 1))
   var table = table_of("I")
-  cut_across(edit table, boxes_of(table)[0], down)
+  snip_across(edit table.bench, boxes_of(table)[0], down)
   expect counts(table) == (2, crumbs)
-  hold(edit table, 100, 600)
+  hold(edit table.bench, 100, 1250ms)
   expect counts(table) == (2, crumbs)
 }
 
 test "each quarter of an I is a crumb, though none has moved" {
   var table = table_of("I")
   box = boxes_of(table)[0]
-  for down in [0.25, 0.5, 0.75] { cut_across(edit table, box, down) }
+  for down in [0.25, 0.5, 0.75] { snip_across(edit table.bench, box, down) }
   expect counts(table) == (4, 4)
 }
 
@@ -81,27 +57,27 @@ fn dot_of(table: Table) -> Rect {
 test "a dot stays when it's notched or trimmed, but not when it's cut into bits" {
   var table = table_of("i", each(Typeface.all))
   (dot, uncut) = (dot_of(table), table.bench.body.mesh)
-  snip(edit table, dot.at(Point(0.5, 0.2)), dot.at(Point(0.5, 0.2)))
+  snip(edit table.bench, dot.at(Point(0.5, 0.2)), dot.at(Point(0.5, 0.2)))
   expect table.bench.body.mesh != uncut and counts(table) == (2, 0)
-  snip(edit table, dot.at(Point(0.5, -0.1)), dot.at(Point(0.5, 1.1)))
+  snip(edit table.bench, dot.at(Point(0.5, -0.1)), dot.at(Point(0.5, 1.1)))
   expect counts(table) == (3, 2)
 
   var trimmed = table_of(".", table.face)
-  cut_across(edit trimmed, dot_of(trimmed), 0.3)
+  snip_across(edit trimmed.bench, dot_of(trimmed), 0.3)
   expect counts(trimmed) == (2, 1)
 }
 
 test "a whole dot stays when its thread is cut" {
   var table = table_of("i", rig: :threads)
   dot = dot_of(table)
-  cut_across(edit table, dot, -0.5)
-  hold(edit table, 55, 1000)
+  snip_across(edit table.bench, dot, -0.5)
+  hold(edit table.bench, 55, 2100ms)
   expect dot_of(table).top > dot.bottom and counts(table) == (2, 0)
 }
 
 test "a scrap that's bigger than the dot beside it is a crumb" {
   var table = table_of("I.")
-  cut_across(edit table, boxes_of(table)[0], 0.35)
+  snip_across(edit table.bench, boxes_of(table)[0], 0.35)
   expect counts(table) == (3, 1)
   expect crumbs_on(table)[0].bounds.bottom < dot_of(table).top
 }
@@ -138,11 +114,11 @@ test "the crumbs of any snipped word are those that a plain model finds" (
   var table = table_of(text, face, rig)
   uncut = copy table.bench.body.mesh
   for _ in 0..6 {
-    hold(edit table, rng.below(101), 20)
+    hold(edit table.bench, rng.below(101), 50ms)
     boxes = boxes_of(table)
     if boxes.is_empty() { break }
     box = boxes[rng.below(boxes.size)].grown(0.03, 0.03)
-    snip(edit table, box.at(Point(0.0, rng.float())), box.at(Point(1.0, rng.float())))
+    snip(edit table.bench, box.at(Point(0.0, rng.float())), box.at(Point(1.0, rng.float())))
     expect crumbs_on(table).map(crumb => crumb.nodes) == plain_crumbs(table.bench.body.mesh, uncut)
   }
 }

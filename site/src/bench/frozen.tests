@@ -1,22 +1,18 @@
 import ../lettering/word { Word }
 import ../plane/point { Point }
+import ./clock_helpers { hold }
 import ./rig { Rig }
-
-fn run(edit bench: Bench, ticks: Int) {
-  for _ in 0..ticks { bench.tick() }
-}
+import ./snip_helpers { snip }
 
 // A loaded word that's been notched and flicked, and is being dragged against its neighbor.
 fn worked(rig: Rig) -> FrozenTable {
   var bench = Bench(Word.read("Io"), :sans, rig)
-  bench.adjust(70, 2.0)
-  run(edit bench, 100)
-  bench.press(1, :snip, Point(0.186, -0.2))
-  bench.lift(1)
+  hold(edit bench, 70, 210ms)
+  snip(edit bench, Point(0.186, -0.2), Point(0.186, -0.2))
   bench.press(2, :pinch, Point(0.186, -0.6))
   bench.move(2, Point(0.6, -0.4))
   bench.flick()
-  run(edit bench, 100)
+  hold(edit bench, 70, 210ms)
   FrozenTable { table: Table { text: "Io", face: :sans, bench }, filters: Filters { back: 20 } }
 }
 
@@ -24,8 +20,8 @@ test "a table that's read back is the same, and goes on to move in the same way"
   var frozen = worked(each(Rig.all))
   var read = FrozenTable.unpacked(frozen.packed()) else panic("it can't be read")
   expect read == frozen
-  run(edit frozen.table.bench, 200)
-  run(edit read.table.bench, 200)
+  hold(edit frozen.table.bench, 70, 420ms)
+  hold(edit read.table.bench, 70, 420ms)
   expect read == frozen
 }
 

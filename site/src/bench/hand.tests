@@ -1,4 +1,4 @@
-import ../rubber/samples { bar, body_of, orders_at, peak_orders }
+import ../rubber/shape_helpers { bar, body_of, orders_at, peak_orders }
 
 fn two_bars() -> Body { body_of([bar(0.0, 0.0, 0.8, 0.2), bar(0.0, 0.22, 0.8, 0.2)]) }
 

@@ -2,7 +2,10 @@ import ../lettering/typeface { Typeface }
 import ../lettering/word { Word }
 import ../rubber/mesh { Mesh }
 import ./bench { Bench }
-import ./crumbs { boxes_of, crumb_nodes, crumbs_on, cut_across, hold, table_of }
+import ./clock_helpers { hold }
+import ./crumbs { crumb_nodes, crumbs_on }
+import ./snip_helpers { snip, snip_across }
+import ./table_helpers { boxes_of, table_of }
 
 // Where each node is in the print.
 fn places_in(print: Print, body: Body) -> List<Point> {
@@ -14,14 +17,11 @@ fn places_in(print: Print, body: Body) -> List<Point> {
 test "the pieces fill a print up to its margin, wherever they've gone" {
   set_time_limit(120s)
   var bench = Bench(Word.read(each("I", ".", "-", "j  W")), each(Typeface.sans, :italic), :threads)
-  bench.adjust(100, 0.5)
 
-  // This cuts the threads of the first letter, which falls.
+  // This cuts the threads of the first letter, which has far to fall in so tall a window.
   word = Rect.around(bench.body.positions)
-  bench.press(1, :snip, Point(-0.5, word.top - 0.1))
-  bench.move(1, Point(0.45, word.top - 0.1))
-  bench.lift(1)
-  for _ in 0..500 { bench.tick() }
+  snip(edit bench, Point(-0.5, word.top - 0.1), Point(0.45, word.top - 0.1))
+  hold(edit bench, 100, 1050ms, aspect: 0.5)
   expect Rect.around(bench.body.positions).bottom > word.bottom + 0.2
 
   print = print_of(bench.body, Filters {}) else panic("there's rubber")
@@ -66,8 +66,8 @@ test "what's left keeps its shape and bands, though a crumb was pressing on it" 
   set_time_limit(120s)
   var table = table_of("II")
   stem = boxes_of(table)[0]
-  cut_across(edit table, stem, 0.25)
-  hold(edit table, 100, 600)
+  snip_across(edit table.bench, stem, 0.25)
+  hold(edit table.bench, 100, 1250ms)
   (body, crumbs) = (table.bench.body, crumb_nodes(table))
   expect crumbs_on(table).size == 1 and crumbs.any(node => body.stresses()[node].orders() > 1.0)
 
@@ -90,7 +90,7 @@ test "what's left keeps its shape and bands, though a crumb was pressing on it" 
 test "there's no print if everything is left out" {
   var table = table_of("I")
   stem = boxes_of(table)[0]
-  for down in [0.25, 0.5, 0.75] { cut_across(edit table, stem, down) }
+  for down in [0.25, 0.5, 0.75] { snip_across(edit table.bench, stem, down) }
   (body, crumbs) = (table.bench.body, crumb_nodes(table))
   expect can_print(body, Set()) and not can_print(body, crumbs)
   expect print_of(body, Filters {}, left_out: crumbs) is none

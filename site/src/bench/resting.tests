@@ -9,9 +9,10 @@ import ../plane/point { Point }
 import ../plane/rect { Rect }
 import ../rubber/body { Body }
 import ./bench { Bench, forget_contacts }
-import ./playing { hold, snip, snip_anywhere, snip_pixels }
+import ./clock_helpers { hold }
 import ./rig { Percent, Rig }
-import ./tangles { deepest_overlap, holes_of }
+import ./snip_helpers { snip, snip_anywhere, snip_pixels }
+import ./tangle_helpers { deepest_overlap, holes_of }
 
 // How far any node is from where it would be, if its piece had only been moved and turned.
 fn misfit(piece: [Int], body: Body) -> F64 {

@@ -2,17 +2,18 @@
 // then.
 import ../lettering/typeface { Typeface }
 import ../plane/point { Point }
-import ./bench { Bench, ticks_per_second }
+import ./bench { Bench }
+import ./clock_helpers { hold }
+import ./legibility_helpers { Watch }
 import ./rig { Percent }
-import ./tangles { deepest_overlap, holes_of }
-import ./watching { Watch }
+import ./tangle_helpers { deepest_overlap, holes_of }
 
 // A leaning word that's been let go, at each hundredth of a second when its pieces overlap.
 fn caught_slipping(text: Str, face: Typeface) -> List<Watch> {
   var watch = Watch(text, face, :pins), moments = List<Watch>()
   expect watch.hold(100, 1s) == [] and watch.hold(0, 1400ms) == []
   for _ in 0..50 {
-    for _ in 0..ticks_per_second / 100 { watch.bench.tick() }
+    hold(edit watch.bench, 0, 10ms)
     if deepest_overlap(watch.bench.body) > 0.3 { moments.push(watch) }
   }
 

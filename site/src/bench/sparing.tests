@@ -9,8 +9,9 @@ import ../plane/ring { winding }
 import ../rubber/body { Body }
 import ../rubber/piece { Piece, pieces_of }
 import ./bench { Bench, Hold, holds_on }
-import ./playing { hold, snip }
+import ./clock_helpers { hold }
 import ./rig { Rig }
+import ./snip_helpers { snip }
 
 // Each corner of each of a piece's triangles, as it was cast and as it lies.
 fn rubber_of(piece: Piece, body: Body) -> List<(Point, Point)> {

@@ -7,8 +7,9 @@ import ../plane/point { Point, Segment }
 import ../plane/ring { winding }
 import ../rubber/body { Body }
 import ./bench { Bench }
-import ./playing { hold, snip }
-import ./watching { Watch }
+import ./clock_helpers { hold }
+import ./legibility_helpers { Watch }
+import ./snip_helpers { snip }
 
 fn squeezed(text: Str, face: Typeface) -> Bench {
   var watch = Watch(text, face)

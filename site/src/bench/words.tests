@@ -3,9 +3,9 @@ import random
 import ../lettering/alphabet
 import ../lettering/typeface { Typeface }
 import ../lettering/word { longest_word }
+import ./legibility_helpers { Watch, gap_between }
 import ./rig { Percent, Rig }
-import ./tangles { deepest_overlap }
-import ./watching { Watch, gap_between }
+import ./tangle_helpers { deepest_overlap }
 
 test "an everyday word stands in the vise, with every letter colored" {
   set_time_limit(120s)

@@ -1,6 +1,7 @@
 // Looks at every pixel of the canvas, to see where its color comes from.
 import test_tabs { BrowserTab, open_tab, wait }
-import ../bench/bench { Bench, ticks_per_second }
+import ../bench/bench { Bench }
+import ../bench/clock_helpers { hold }
 import ../bench/fitting { Fitting }
 import ../bench/rig { Percent, Rig }
 import ../lettering/typeface { Typeface }
@@ -20,8 +21,12 @@ type Scene { image: Image, bench: Bench }
 fn Scene.new(tab: BrowserTab, text: Str, face: Typeface, rig: Rig, load: Percent) -> Scene {
   image = photograph(tab)
   var bench = Bench(Word.read(text), face, rig)
-  bench.adjust(load, F64(image.width) / F64(image.height))
-  for _ in 0..if load > 0 { 3 * ticks_per_second } else { 0 } { bench.tick() }
+  hold(
+    edit bench,
+    load,
+    if load > 0 { 3s } else { 0s },
+    aspect: F64(image.width) / F64(image.height),
+  )
   Scene { image, bench }
 }
 

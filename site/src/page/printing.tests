@@ -1,5 +1,6 @@
 import test_tabs { becomes_true, open_tab, wait }
-import ../bench/bench { Bench, ticks_per_second }
+import ../bench/bench { Bench }
+import ../bench/clock_helpers { hold }
 import ../lettering/word { Word }
 import ../light/filters { Filters }
 import ../light/polariscope { Color, Polariscope, Stress, black }
@@ -68,8 +69,7 @@ test "a print has the frozen word's own bands, whatever is on the table and in a
     == Rect { left: 150.0, top: 150.0, right: 2850.0, bottom: F64(print.height - 150) }
 
   var bench = Bench(Word.read("Happy"), :sans, :vise)
-  bench.adjust(55, 2.0)
-  for _ in 0..8 * ticks_per_second { bench.tick() }
+  hold(edit bench, 55, 8s)
   expect wrong_pixels(print, bench, Filters {}) == 0
 
   tab.resize(390, 800, pixel_ratio: 3.0)

@@ -1,6 +1,7 @@
 // Helps a page test to work on a word, and to see what became of it.
 import test_tabs { BrowserTab, TestFile, becomes_true, css, wait }
-import ../bench/bench { Bench, ticks_per_second }
+import ../bench/bench { Bench }
+import ../bench/clock_helpers { hold }
 import ../bench/rig { Percent, Rig }
 import ../lettering/typeface { Typeface }
 import ../lettering/word { Word }
@@ -25,8 +26,7 @@ pub fn set_up(tab: BrowserTab, text: Str, face: Typeface, rig: Rig, load: Percen
 pub fn layout_of(tab: BrowserTab, text: Str, face: Typeface, rig: Rig, load: Percent) -> Layout {
   box = tab.bounding_box(canvas())
   var bench = Bench(Word.read(text), face, rig)
-  bench.adjust(load, box.width / box.height)
-  for _ in 0..if load > 0 { ticks_per_second } else { 0 } { bench.tick() }
+  hold(edit bench, load, if load > 0 { 1s } else { 0s }, aspect: box.width / box.height)
   sight = bench.in_sight()
   places = bench.body.positions.map(point => {
     Point((point.x - sight.left) / sight.width(), (point.y - sight.top) / sight.height())

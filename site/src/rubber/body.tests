@@ -1,7 +1,7 @@
 import math { pi }
 import ./element { orders_per_stress }
 import ./mesh { Triangle }
-import ./samples { bar, body_of, disc, node_at, orders_at, peak_orders, stretch }
+import ./shape_helpers { bar, body_of, disc, node_at, orders_at, peak_orders, stretch }
 
 test "rubber that's only moved and turned has no stress" (degrees: u8, across: i8) {
   body = body_of([disc(0.1)])

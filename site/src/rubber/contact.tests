@@ -1,7 +1,7 @@
 import ../plane/point { Segment }
 import ../plane/ring { Ring }
 import ./element { orders_per_stress }
-import ./samples { bar, body_of, disc, grain, node_at, orders_at, peak_orders }
+import ./shape_helpers { bar, body_of, disc, grain, node_at, orders_at, peak_orders }
 import ./snip { snipped }
 
 // Moves the walls slowly from one place to another, and lets the rubber settle.

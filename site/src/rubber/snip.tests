@@ -1,4 +1,4 @@
-import ./samples { bar, body_of, grain, orders_at, peak_orders, stretch }
+import ./shape_helpers { bar, body_of, grain, orders_at, peak_orders, stretch }
 
 fn plank() -> Body { body_of([bar(0.0, 0.0, 0.8, 0.3)]) }
 

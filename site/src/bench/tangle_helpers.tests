@@ -4,7 +4,7 @@ import ../plane/point { Point, Segment }
 import ../plane/rect { Rect }
 import ../plane/ring { Ring, winding }
 import ../rubber/body { Body }
-import ../rubber/samples { bar, body_of, disc }
+import ../rubber/shape_helpers { bar, body_of, disc }
 
 fn distance_to(edges: [Segment], point: Point) -> F64 {
   edges.map(edge => edge.distance_to(point)).min() else F64.infinity()

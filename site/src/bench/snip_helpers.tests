@@ -1,27 +1,12 @@
-// Helps a test to do to a bench what a player would.
+// Snips a bench, as a player would.
 import math { tau }
 import random { Rng }
 import ../plane/point { Point }
-import ./bench { Bench, ticks_per_second }
-import ./rig { Percent }
+import ../plane/rect { Rect }
+import ./bench { Bench }
+import ./window_helpers { canvas_size, on_canvas }
 
-// The canvas in a window of 1280 by 800.
-const canvas_size = Point(1280.0, 534.0)
-const canvas_top = 75.0
-
-// The spot on the table that's under a pixel of that window.
-pub fn under(bench: Bench, pixel: Point) -> Point {
-  bench.in_sight().at(Point(pixel.x / canvas_size.x, (pixel.y - canvas_top) / canvas_size.y))
-}
-
-// Stops the clock when the page would.
-pub fn hold(edit bench: Bench, load: Percent, time: Duration) {
-  bench.adjust(load, canvas_size.x / canvas_size.y)
-  for _ in 0..time.ms() * ticks_per_second / 1000 {
-    if not bench.is_settled() { bench.tick() }
-  }
-}
-
+// Draws a line between two spots on the table, or taps if they're the same.
 pub fn snip(edit bench: Bench, from: Point, to: Point) {
   bench.press(9, :snip, from)
   bench.move(9, to)
@@ -29,9 +14,20 @@ pub fn snip(edit bench: Bench, from: Point, to: Point) {
   bench.wake()
 }
 
+// The same, between two pixels of the window.
 pub fn snip_pixels(edit bench: Bench, from: Point, to: Point) {
-  ends = [under(bench, from), under(bench, to)]
-  snip(edit bench, ends[0], ends[1])
+  sight = bench.in_sight()
+  snip(edit bench, spot_under(from, sight), spot_under(to, sight))
+}
+
+fn spot_under(pixel: Point, sight: Rect) -> Point {
+  place = on_canvas(pixel)
+  sight.at(Point(place.x / canvas_size.x, place.y / canvas_size.y))
+}
+
+// Cuts level through a box, at this share of the way down it.
+pub fn snip_across(edit bench: Bench, box: Rect, down: F64) {
+  snip(edit bench, box.at(Point(-0.05, down)), box.at(Point(1.05, down)))
 }
 
 // A tap, a line that stops in the rubber, or one that goes right across.

@@ -7,7 +7,8 @@ import ../light/filters { Filters }
 import ../light/polariscope { Polariscope, black }
 import ../plane/point { Point }
 import ../rubber/body { Body }
-import ./bench { Bench, ticks_per_second }
+import ./bench { Bench }
+import ./clock_helpers { hold }
 import ./rig { Percent, Rig }
 
 // The nodes of each of a character's pieces, with the largest piece first. A space has none.
@@ -29,16 +30,11 @@ pub fn Watch.new(text: Str, face: Typeface = :sans, rig: Rig = :vise) -> Watch {
   Watch { bench, letters }
 }
 
-// Holds a load for a while, stopping the clock when the page would. Returns the first misreadings
-// that it sees on the way.
+// Looks at the word ten times a second while a load is held, and returns the first misreadings.
 pub fn Watch.hold(edit self, load: Percent, time: Duration) -> List<Text> {
-  @bench.adjust(load, 2.3)
   var seen = List<Text>()
   for _ in 0..time.ms() / 100 {
-    for _ in 0..ticks_per_second / 10 {
-      if not @bench.is_settled() { @bench.tick() }
-    }
-
+    hold(edit @bench, load, 100ms)
     if seen.is_empty() { seen = @misreadings() }
   }
 
