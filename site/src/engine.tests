@@ -2,6 +2,7 @@
 import random { Rng }
 import ./bench/fitting { Fitting }
 import ./bench/tangle_helpers { Hole, holes_of }
+import ./lettering/word_helpers { padded, padded_at_random }
 import ./rubber/body { Body }
 
 const canvas_aspect = 2.0
@@ -30,7 +31,7 @@ fn Engine.fingertips(self) -> List<Point> {
 const holed: List<Char> = "ABDOPQRabdegopq04689&@%ØæΘфå".chars.list()
 const pointed: List<Char> = "ijlf.,'".chars.list()
 
-// Up to three characters. Spaces at the end take no room, but give it a longer word's triangles.
+// Up to three characters.
 fn holed_text(edit rng: Rng) -> Text {
   var characters: List<Char> = [holed[rng.below(holed.size)]], text = ""
   for _ in 0..rng.below(3) {
@@ -39,7 +40,7 @@ fn holed_text(edit rng: Rng) -> Text {
   }
 
   for character in characters { text.push_char(character) }
-  text + " ".repeat([0, 4, 9, 9][rng.below(4)])
+  padded_at_random(text, edit rng, choices: [0, 4, 9, 9])
 }
 
 const pointers = 4
@@ -112,7 +113,7 @@ const thin_walled: List<Text> = [
 
 fn rammed(seed: u32) -> (Text, List<Text>) {
   var rng = random.new(seed)
-  text = thin_walled[rng.below(thin_walled.size)] + " ".repeat(8)
+  text = padded(thin_walled[rng.below(thin_walled.size)], 8)
   var engine = engine_of(text, [Typeface.serif, :italic][rng.below(2)], Rig.all[rng.below(3)])
   holes = holes_of(engine.bench.body)
   for _ in 0..12 {
@@ -148,7 +149,7 @@ test "the ramming that once spoiled a hole" {
 }
 
 test "a change of rig forgets whatever was touching" {
-  var rng = random.new(each(0..4)), engine = engine_of("eLo     ", :serif, :threads)
+  var rng = random.new(each(0..4)), engine = engine_of(padded("eLo", 5), :serif, :threads)
   for _ in 0..6 {
     for command in engine.ram(edit rng) { engine.obey(command) }
     engine.run(0, 2)

@@ -1,8 +1,8 @@
 import math { pi }
 import random { Rng }
-import ../lettering/alphabet
 import ../lettering/typeface { Typeface }
 import ../lettering/word { Word }
+import ../lettering/word_helpers { any_padded_pair }
 import ./bench { Bench }
 import ./clock_helpers { hold }
 import ./rig { Rig }
@@ -13,12 +13,7 @@ fn spans_on(bench: Bench) -> List<Segment> {
 
 // Up to four clamps, close together. They start as pinches, which a thaw can leave in a pile.
 fn crowded(edit rng: Rng) -> Bench {
-  var text = ""
-  for _ in 0..2 {
-    text.push_char(alphabet.characters[1 + rng.below(alphabet.characters.size - 1)])
-  }
-
-  word = Word.read(text + " ".repeat([0, 4, 9][rng.below(3)]))
+  word = Word.read(any_padded_pair(edit rng))
   var bench = Bench(word, Typeface.all[rng.below(3)], Rig.all[rng.below(3)])
   points = copy bench.body.positions
   heart = points[rng.below(points.size)]

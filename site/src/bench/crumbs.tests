@@ -1,6 +1,7 @@
 import random
 import ../lettering/alphabet
 import ../lettering/typeface { Typeface }
+import ../lettering/word_helpers { padded, padded_at_random, paddings }
 import ../plane/point { Point }
 import ../plane/rect { Rect }
 import ../rubber/mesh { Mesh }
@@ -16,12 +17,11 @@ test "a capital is the same height in each typeface" {
   expect boxes_of(table_of("H", each(Typeface.all)))[0].height().is_near(capital_height, 1e-4)
 }
 
-// Spaces at the end take no room, but give it a longer word's triangles.
 test "no character has a crumb until it's cut" {
   set_time_limit(120s)
-  (face, spaces) = (each(Typeface.all), " ".repeat(each(0, 4, 9)))
+  (face, spaces) = (each(Typeface.all), each(paddings))
   for character in alphabet.characters {
-    text = "{character}{spaces}"
+    text = padded("{character}", spaces)
     expect (text, crumbs_on(table_of(text, face)).size) == (text, 0)
   }
 }
@@ -110,8 +110,8 @@ test "the crumbs of any snipped word are those that a plain model finds" (
   set_time_limit(120s)
   var rng = random.new(seed)
   any_character = alphabet.characters[rng.below(alphabet.characters.size)]
-  text = "{dotted[rng.below(dotted.size)]}{any_character}" + " ".repeat([0, 4, 9][rng.below(3)])
-  var table = table_of(text, face, rig)
+  text = "{dotted[rng.below(dotted.size)]}{any_character}"
+  var table = table_of(padded_at_random(text, edit rng), face, rig)
   uncut = copy table.bench.body.mesh
   for _ in 0..6 {
     hold(edit table.bench, rng.below(101), 50ms)

@@ -3,6 +3,7 @@ import random
 import ../lettering/alphabet
 import ../lettering/typeface { Typeface }
 import ../lettering/word { Word }
+import ../lettering/word_helpers { padded, padded_at_random }
 import ../light/filters { Filters }
 import ../light/polariscope { Polariscope, black }
 import ../plane/point { Point }
@@ -120,7 +121,7 @@ test "a slit that a neighbor presses shut doesn't slip through itself" {
 
 test "the clock doesn't stop while a letter is still nudging a cut one out of its place" {
   set_time_limit(120s)
-  var bench = Bench(Word.read("Sbл    "), :italic, :vise)
+  var bench = Bench(Word.read(padded("Sbл", 4)), :italic, :vise)
   hold(edit bench, 100, 1s)
   snip(edit bench, Point(0.75, -0.14), Point(-0.03, 0.18))
   hold(edit bench, 100, 2s)
@@ -131,11 +132,11 @@ test "the clock doesn't stop while a letter is still nudging a cut one out of it
 // Letters with long thin strokes, which can be wound round each other.
 const curly: List<Char> = "@&GSsaeMWEFZzCcgkKЖж35".chars.list()
 
-// One letter, whose parts two fingers have dragged past each other. Spaces take no room, but give
-// it a longer word's triangles.
+// One letter, whose parts two fingers have dragged past each other.
 fn wrung(seed: u32) -> Bench {
   var rng = random.new(seed)
-  text = "{curly[rng.below(curly.size)]}" + " ".repeat([4, 9][rng.below(2)])
+  letter = curly[rng.below(curly.size)]
+  text = padded_at_random("{letter}", edit rng, choices: [4, 9])
   var bench = Bench(Word.read(text), Typeface.all[rng.below(3)], Rig.all[rng.below(3)])
   for _ in 0..8 {
     spots = List.filled_by(2, _ => bench.body.positions[rng.below(bench.body.positions.size)])
@@ -254,7 +255,7 @@ fn faults_after_snipping(seed: u32) -> (Text, List<Text>) {
     text.push_char(choices[rng.below(choices.size)])
   }
 
-  text += " ".repeat([0, 4, 9][rng.below(3)])
+  text = padded_at_random(text, edit rng)
   var bench = Bench(Word.read(text), Typeface.all[rng.below(3)], Rig.all[rng.below(3)])
   load: Percent = if rng.chance(0.3) { 100 } else { rng.below(101) }
   hold(edit bench, load, 500ms)

@@ -4,6 +4,7 @@ import random { Rng }
 import ../lettering/alphabet
 import ../lettering/typeface { Typeface }
 import ../lettering/word { Word }
+import ../lettering/word_helpers { any_padded_pair }
 import ../plane/point { Point, Segment }
 import ../plane/ring { winding }
 import ../rubber/body { Body }
@@ -107,13 +108,9 @@ fn any_line(bench: Bench, edit rng: Rng) -> Segment {
 
 // Returns the word, and the first harm that came to it.
 fn harm_of_snipping(seed: u32) -> (Text, List<Text>) {
-  var rng = random.new(seed), text = ""
-  for _ in 0..2 {
-    text.push_char(alphabet.characters[1 + rng.below(alphabet.characters.size - 1)])
-  }
-
-  word = Word.read(text + " ".repeat([0, 4, 9][rng.below(3)]))
-  var bench = Bench(word, Typeface.all[rng.below(3)], Rig.all[rng.below(3)])
+  var rng = random.new(seed)
+  text = any_padded_pair(edit rng)
+  var bench = Bench(Word.read(text), Typeface.all[rng.below(3)], Rig.all[rng.below(3)])
   bench.press(1, :clamp, bench.body.positions[rng.below(bench.body.positions.size)])
   bench.lift(1)
   load = rng.below(101)

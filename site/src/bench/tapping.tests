@@ -1,8 +1,8 @@
 // A tap of the scissors notches the letter that's under it, and harms no other.
 import random { Rng }
-import ../lettering/alphabet
 import ../lettering/typeface { Typeface }
 import ../lettering/word { Word }
+import ../lettering/word_helpers { any_padded_pair, padded_at_random }
 import ../plane/point { Point, Segment }
 import ../plane/ring { winding }
 import ../rubber/body { Body }
@@ -42,18 +42,14 @@ test "a tap just inside a hairline notches it" {
   expect cut_by_tap(squeezed("v", :italic), Point(0.5164, -0.4169)) == [0]
 }
 
-// Spaces at the end take no room, but give it a longer word's triangles.
 test "a tap anywhere on any pair of squeezed characters cuts just the piece that's under it" (
   seed: u32,
   face: Typeface,
 ) {
   set_time_limit(120s)
-  var rng = random.new(seed), text = ""
-  for _ in 0..2 {
-    text.push_char(alphabet.characters[1 + rng.below(alphabet.characters.size - 1)])
-  }
-
-  bench = squeezed(text + " ".repeat([0, 4, 9][rng.below(3)]), face)
+  var rng = random.new(seed)
+  text = any_padded_pair(edit rng)
+  bench = squeezed(text, face)
   (body, pieces) = (bench.body, bench.body.mesh.pieces())
   rim = body.rim.map(edge => edge.segment(body.positions))
   for _ in 0..20 {
@@ -73,7 +69,7 @@ const stacked: List<Char> = "äëïöüÄÖÜijíéñåčÅÉ!?:;=%йё".chars.l
 fn hung(edit rng: Rng, face: Typeface) -> (Text, Bench) {
   var text = ""
   for _ in 0..2 { text.push_char(stacked[rng.below(stacked.size)]) }
-  var bench = Bench(Word.read(text + " ".repeat([0, 4, 9][rng.below(3)])), face, :threads)
+  var bench = Bench(Word.read(padded_at_random(text, edit rng)), face, :threads)
   hold(edit bench, rng.below(101), 200ms)
   (text, bench)
 }

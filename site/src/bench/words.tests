@@ -3,6 +3,7 @@ import random
 import ../lettering/alphabet
 import ../lettering/typeface { Typeface }
 import ../lettering/word { longest_word }
+import ../lettering/word_helpers { padded_at_random }
 import ./legibility_helpers { Watch, gap_between }
 import ./rig { Percent, Rig }
 import ./tangle_helpers { deepest_overlap }
@@ -62,7 +63,7 @@ test "serifs that a lean has snagged come free once it's off" {
 // Narrow letters, marks and spaces give the others the most room to move.
 const awkward: List<Char> = "fijlrtILT1.,'- ".chars.list()
 
-// Up to five characters. Spaces at the end take no room, but give it a longer word's triangles.
+// Up to five characters.
 fn drawn_text(seed: u32) -> Text {
   var rng = random.new(seed), text = ""
   for _ in 0..=rng.below(5) {
@@ -70,7 +71,7 @@ fn drawn_text(seed: u32) -> Text {
     text.push_char(choices[rng.below(choices.size)])
   }
 
-  text + " ".repeat([0, 2, 7, 7][rng.below(4)])
+  padded_at_random(text, edit rng, choices: [0, 2, 7, 7])
 }
 
 type Firm = Int where 55 <= it <= 100

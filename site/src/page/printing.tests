@@ -2,6 +2,7 @@ import test_tabs { becomes_true, open_tab, wait }
 import ../bench/bench { Bench }
 import ../bench/clock_helpers { hold }
 import ../lettering/word { Word }
+import ../lettering/word_helpers { padded }
 import ../light/filters { Filters }
 import ../light/polariscope { Color, Polariscope, Stress, black }
 import ../plane/point { Point }
@@ -120,7 +121,7 @@ test "working on a thawed table changes neither its picture, its print nor its n
 test "a picture with no rubber left can be thawed, but not printed" {
   set_time_limit(120s)
   tab = open_tab("/")
-  dot = set_up(tab, ".           ", :sans, :vise, 0)
+  dot = set_up(tab, padded(".", 11), :sans, :vise, 0)
   for row in 0..=8 {
     drag(tab, "Snip", dot.on(0, -0.3, F64(row) / 8.0), dot.on(0, 1.3, F64(row) / 8.0))
   }
