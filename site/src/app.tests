@@ -1,7 +1,8 @@
 import test_tabs { css, open_tab, wait }
 import ./lettering/alphabet
-import ./page/looking { canvas, is_dark, is_vivid, open_unloaded, scan }
-import ./page/working { freeze }
+import ./page/album_helpers { freeze }
+import ./page/canvas_helpers { canvas, is_dark, is_vivid, scan }
+import ./page/setup_helpers { open_unloaded }
 
 with test_tabs
 

@@ -7,3 +7,6 @@ const canvas_corner = Point(0.0, 75.0)
 
 // A pixel of the window, measured from the canvas's top left corner.
 pub fn on_canvas(pixel: Point) -> Point { pixel - canvas_corner }
+
+// The other way round.
+pub fn in_window(place: Point) -> Point { place + canvas_corner }

@@ -1,9 +1,11 @@
 import random
 import test_tabs { BrowserTab, becomes_true, css, open_tab, wait }
 import ../light/polariscope { Color }
-import ./looking { canvas, color_at, open_unloaded, point_at, saved_picture }
-import ./png { Image }
-import ./working { saved_print, thaw }
+import ./album_helpers { saved_picture, saved_print, thaw }
+import ./canvas_helpers { canvas, color_at }
+import ./gesture_helpers { point_at }
+import ./png_helpers { Image }
+import ./setup_helpers { open_unloaded }
 
 with test_tabs
 
@@ -97,14 +99,10 @@ fn thumbnails(tab: BrowserTab) -> List<Text> {
   })
 }
 
-// Waits until the picture has been kept.
 fn freeze_word(tab: BrowserTab, word: Str) {
-  count = tab.count(css(".album button"))
   tab.type("Your word", word)
   wait(50ms)
-  tab.click("Freeze")
-  expect becomes_true(5s, () => tab.count(css(".album button")) > count)
-  wait(100ms)
+  album_helpers.freeze(tab, by_button: true)
 }
 
 test "a frozen picture outlasts a reload, pixel for pixel" {

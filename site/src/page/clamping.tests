@@ -1,8 +1,12 @@
 // Taking clamps off. Places are pixels of a 1280 by 800 window.
 import test_tabs { BrowserTab, wait }
+import ../bench/window_helpers { on_canvas }
 import ../plane/point { Point }
-import ./looking { is_vivid, open_unloaded, photograph, scan }
-import ./working { colored_pixels, drag_pixels, pixels_apart }
+import ./album_helpers { photograph }
+import ./canvas_helpers { is_vivid, scan }
+import ./gesture_helpers { drag_pixels }
+import ./image_helpers { colored_pixels, pixels_apart }
+import ./setup_helpers { open_unloaded }
 
 with test_tabs
 
@@ -46,5 +50,8 @@ test "a press on a clamp's wire takes it off, and one that's well clear puts ano
 
   // A pad is gray, and lies on the bare table to the right of the I.
   image = photograph(tab)
-  expect [340, 390, 440].map(y => image.at(805, y - 75).green > 40) == [true, false, true]
+  places = [340.0, 390.0, 440.0].map(y => on_canvas(Point(805.0, y)))
+  pads =
+    places.map(place => image.at(place.x.to_int_clamped(), place.y.to_int_clamped()).green > 40)
+  expect pads == [true, false, true]
 }

@@ -10,8 +10,10 @@ import ../light/filters { Filters }
 import ../light/polariscope { Color, Polariscope, Stress, black }
 import ../plane/point { Point, Segment }
 import ../plane/rect { Rect }
-import ./looking { canvas, open_unloaded, photograph }
-import ./png { Image, difference }
+import ./album_helpers { photograph }
+import ./canvas_helpers { canvas }
+import ./png_helpers { Image, difference }
+import ./setup_helpers { open_unloaded }
 
 with test_tabs
 

@@ -1,7 +1,8 @@
 // Thin gray lines lie on a table whose own gray turns with the filters.
 import test_tabs { wait }
-import ./looking { open_unloaded, photograph }
-import ./png { Image }
+import ./album_helpers { photograph }
+import ./png_helpers { Image }
+import ./setup_helpers { open_unloaded }
 
 with test_tabs
 

@@ -1,5 +1,6 @@
 import test_tabs { css, open_tab, wait }
-import ./looking { color_at, open_unloaded, scan }
+import ./canvas_helpers { color_at, scan }
+import ./setup_helpers { open_unloaded }
 
 with test_tabs
 

@@ -1,8 +1,11 @@
 // Whatever a mouse can do to the rubber, a keyboard can do too.
 import test_tabs { BrowserTab, css, wait }
 import ../bench/hands { Tool }
-import ./looking { canvas, is_dark, is_vivid, open_unloaded, photograph, saved_picture, scan }
-import ./png { Image }
+import ./album_helpers { photograph, saved_picture }
+import ./canvas_helpers { canvas, is_dark, is_vivid, scan }
+import ./image_helpers { pixels_apart }
+import ./png_helpers { Image }
+import ./setup_helpers { open_unloaded }
 
 with test_tabs
 
@@ -78,12 +81,6 @@ fn dragged(tool: Tool, from: Offset, to: Offset, by_keys: Bool) -> List<Image> {
   images.push(photograph(tab))
   tab.close()
   images
-}
-
-fn pixels_apart(one: Image, other: Image) -> Int {
-  List.filled_by(one.colors.size, pixel => pixel).count(pixel => {
-    (Int(one.colors[pixel].green) - Int(other.colors[pixel].green)).abs() > 40
-  })
 }
 
 test "each tool does the same by the keys as by the mouse" {

@@ -1,6 +1,10 @@
 import test_tabs { BrowserTab, wait }
-import ./looking { canvas, is_dark, is_vivid, open_unloaded, photograph, point_at, scan }
-import ./working { colored_pixels, pixels_apart }
+import ../plane/point { Point }
+import ./album_helpers { photograph }
+import ./canvas_helpers { canvas, is_dark, is_vivid, scan }
+import ./gesture_helpers { point_at, point_at_pixel }
+import ./image_helpers { colored_pixels, pixels_apart }
+import ./setup_helpers { open_unloaded }
 
 with test_tabs
 
@@ -71,13 +75,12 @@ test "two fingers pinch at once, and an interruption leaves no clamp behind" {
   expect [0.35, 0.65].all(down => scan(tab, down, 0.47, 0.53).all(is_dark))
 }
 
-// The press is on the I, at (775, 340) in a window of 1280 by 800.
 test "a press that's under way when the window loses the focus leaves no cut and no clamp" {
   set_time_limit(120s)
   tab = open_unloaded("HI")
   untouched = photograph(tab)
   tab.click(each("Snip", "Clamp"))
-  tab.point_at(canvas(), 775.0, 340.0 - 75.0)
+  point_at_pixel(tab, Point(775.0, 340.0))
   tab.pointer_down()
   wait(500ms)
 

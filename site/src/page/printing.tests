@@ -7,23 +7,13 @@ import ../light/filters { Filters }
 import ../light/polariscope { Color, Polariscope, Stress, black }
 import ../plane/point { Point }
 import ../plane/rect { Rect }
-import ./looking { open_unloaded, photograph, saved_picture }
-import ./png { Image, difference, read_png }
-import ./working { controls, drag, freeze, pixels_apart, saved_print, set_up, thaw }
+import ./album_helpers { freeze, photograph, saved_picture, saved_print, thaw }
+import ./gesture_helpers { drag }
+import ./image_helpers { inked_bounds, pixels_apart }
+import ./png_helpers { Image, difference, read_png }
+import ./setup_helpers { controls, open_unloaded, set_up }
 
 with test_tabs
-
-// The smallest rectangle that has every pixel that isn't the bare table's.
-pub fn inked_bounds(image: Image, table_color: Color) -> Rect {
-  var corners = List<Point>()
-  for y, row in image.colors.chunks(image.width).list() {
-    first = row.find_where(color => color != table_color) else continue
-    last = row.find_last_where(color => color != table_color) else continue
-    corners.extend([Point(F64(first), F64(y)), Point(F64(last + 1), F64(y + 1))])
-  }
-
-  Rect.around(corners)
-}
 
 // Compares a pixel in each triangle with the stress at that pixel, under the studs too. Bands that
 // had been enlarged from the screen would be blurred.

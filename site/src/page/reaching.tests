@@ -2,8 +2,10 @@
 import test_tabs { BrowserTab, open_tab, wait }
 import ../plane/point { Point }
 import ../plane/rect { Rect }
-import ./looking { photograph }
-import ./working { drag_pixels, pixels_apart_in, set_up }
+import ./album_helpers { photograph }
+import ./gesture_helpers { drag_pixels }
+import ./image_helpers { pixels_apart }
+import ./setup_helpers { set_up }
 
 with test_tabs
 
@@ -14,7 +16,7 @@ fn changes(tab: BrowserTab, from: Point, to: Point, parts: [Rect]) -> List<Int> 
   drag_pixels(tab, "Snip", from, to)
   wait(4s)
   after = photograph(tab)
-  parts.map(part => pixels_apart_in(part, before, after))
+  parts.map(part => pixels_apart(before, after, part: part))
 }
 
 // The a's thread runs down the rest of the left dot.

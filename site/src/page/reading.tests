@@ -4,8 +4,9 @@ import test_tabs { wait }
 import ../lettering/truetype { Font, Knot }
 import ../plane/point { Point }
 import ../plane/rect { Rect }
-import ./looking { open_unloaded, photograph }
-import ./png { Image }
+import ./album_helpers { photograph }
+import ./png_helpers { Image }
+import ./setup_helpers { open_unloaded }
 
 with test_tabs
 

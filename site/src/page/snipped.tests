@@ -3,9 +3,10 @@ import test_tabs { BrowserTab, open_tab, wait }
 import ../bench/rig { Rig }
 import ../lettering/typeface { Typeface }
 import ../plane/point { Point }
-import ./looking { photograph }
-import ./png { Image }
-import ./working { drag_pixels }
+import ./album_helpers { photograph }
+import ./gesture_helpers { drag_pixels }
+import ./image_helpers { colored_pixels }
+import ./png_helpers { Image }
 
 with test_tabs
 
@@ -25,7 +26,7 @@ fn open_snipped(rig: Rig, face: Typeface, text: Str, from: Point, to: Point) -> 
 fn color_left(tab: BrowserTab, rig: Rig) -> Int {
   tab.type(rig.load_label, "0")
   wait(10s)
-  photograph(tab).colors.count(color => not color.is_gray())
+  colored_pixels(photograph(tab))
 }
 
 test "a pinned letter that's snipped unfolds, and goes dark" {

@@ -2,25 +2,20 @@
 import test_tabs { BrowserTab, css, wait }
 import ../plane/point { Point }
 import ../plane/rect { Rect }
-import ./looking { open_unloaded, photograph, point_at }
-import ./working { colored_pixels, controls, drag_pixels, pixels_apart, pixels_apart_in }
+import ./album_helpers { photograph }
+import ./gesture_helpers { drag, drag_pixels }
+import ./image_helpers { colored_pixels, pixels_apart }
+import ./setup_helpers { controls, open_unloaded }
 
 with test_tabs
-
-fn tap(tab: BrowserTab, tool: Str, across: F64, down: F64) {
-  tab.click(tool)
-  point_at(tab, across, down)
-  tab.pointer_down()
-  tab.pointer_up()
-}
 
 // An I with a notch and a clamp, once it has come to rest.
 fn open_worked() -> BrowserTab {
   tab = open_unloaded("I")
   tab.resize(600, 800)
   wait(100ms)
-  tap(tab, "Snip", 0.5, 0.6)
-  tap(tab, "Clamp", 0.5, 0.4)
+  drag(tab, "Snip", Point(0.5, 0.6), Point(0.5, 0.6))
+  drag(tab, "Clamp", Point(0.5, 0.4), Point(0.5, 0.4))
   wait(6s)
   tab
 }
@@ -74,6 +69,6 @@ test "a change of rig keeps a notch and takes off a clamp, and Undo brings back 
   tab.click("Recast")
   wait(1s)
   fresh = photograph(tab)
-  expect pixels_apart_in(notch, pinned, fresh) > 20
-  expect pixels_apart_in(letter_h, pinned, fresh) == 0
+  expect pixels_apart(pinned, fresh, part: notch) > 20
+  expect pixels_apart(pinned, fresh, part: letter_h) == 0
 }

@@ -2,10 +2,11 @@
 import test_tabs { BrowserTab, becomes_true, css, open_tab, wait }
 import ../light/polariscope { black }
 import ../plane/rect { Rect }
-import ./looking { open_unloaded, photograph, saved_picture }
-import ./png { Image, read_png }
-import ./printing { inked_bounds }
-import ./working { Layout, drag, freeze, pixels_apart, saved_print, set_up, thaw }
+import ./album_helpers { freeze, photograph, saved_picture, saved_print, thaw }
+import ./gesture_helpers { drag }
+import ./image_helpers { inked_bounds, pixels_apart }
+import ./png_helpers { Image, read_png }
+import ./setup_helpers { Layout, open_unloaded, set_up }
 
 with test_tabs
 

@@ -1,7 +1,10 @@
 import test_tabs { becomes_true, css, open_tab, wait }
 import ../plane/point { Point }
-import ./looking { canvas, open_unloaded, photograph, point_at, saved_picture }
-import ./working { colored_pixels, controls, drag, freeze, pixels_apart, set_up, start_drag, thaw }
+import ./album_helpers { freeze, photograph, saved_picture, thaw }
+import ./canvas_helpers { canvas }
+import ./gesture_helpers { drag, point_at, start_drag }
+import ./image_helpers { colored_pixels, pixels_apart }
+import ./setup_helpers { controls, open_unloaded, set_up }
 
 with test_tabs
 

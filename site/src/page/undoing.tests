@@ -1,8 +1,11 @@
 import test_tabs { BrowserTab, css, open_tab, wait }
 import ../plane/point { Point }
-import ./looking { canvas, is_dark, open_unloaded, photograph, point_at, scan }
-import ./png { Image }
-import ./working { controls, drag, freeze, layout_of, pixels_apart, set_up, start_drag, thaw }
+import ./album_helpers { freeze, photograph, thaw }
+import ./canvas_helpers { canvas, is_dark, scan }
+import ./gesture_helpers { drag, point_at, start_drag }
+import ./image_helpers { pixels_apart }
+import ./png_helpers { Image }
+import ./setup_helpers { controls, layout_of, open_unloaded, set_up }
 
 with test_tabs
 
