@@ -322,7 +322,7 @@ type Move =
   | undo
   | redo
 
-test "Thaw, Undo and Redo bring back just what the ticket says, in any order" (moves: List<Move>) {
+test "Thaw, Undo and Redo, in any order, bring back what a plain model says" (moves: List<Move>) {
   set_time_limit(120s)
   var engine = engine_of("i", :sans, :vise), filters = Filters {}, load: Percent = 40
   var done = List<Memory>(), undone = List<Memory>()
@@ -338,7 +338,8 @@ test "Thaw, Undo and Redo bring back just what the ticket says, in any order" (m
       }
       :rig(rig) => engine.obey(:set_rig(rig))
       :notch => {
-        spot = engine.place_of(engine.bench.body.positions[number])
+        points = engine.bench.body.positions
+        spot = engine.place_of(points[number % points.size])
         engine.obey_all(drag_of(:snip, spot, spot))
       }
       :load(percent) => load = percent
