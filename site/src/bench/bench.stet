@@ -158,7 +158,7 @@ fn Bench.snip(edit self, blade: Blade) {
   }
 
   @mounts = @mounts.filter(mount => not mount.is_cut_by(@body, blade))
-  cut = snipped(@body, blade.line, spared: blade.spared) else return
+  cut = snipped(@body, blade) else return
   @contacts = Contacts(cut.body)
   @mounts = @mounts.filter_map(mount => mount.refitted(cut))
   @carriages = @carriages.filter_map(carriage => carriage.refitted(cut))

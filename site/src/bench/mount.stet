@@ -65,11 +65,8 @@ pub fn Mount.refitted(self, cut: Cut) -> Mount? {
 
 pub fn Mount.is_on(self, piece: Piece) -> Bool { piece.nodes.has(@patch.seed()) }
 
-// A tap that notches one piece passes under the threads of any other.
 pub fn Mount.is_cut_by(self, body: Body, blade: Blade) -> Bool {
-  @fitting(body) is :thread(line)
-    and line.crossing(blade.line) is not none
-    and blade.notched.all(piece => @is_on(piece))
+  @fitting(body) is :thread(line) and blade.cuts_thread(line, piece => @is_on(piece))
 }
 
 pub fn Mount.act(self, edit body: Body) {

@@ -1,5 +1,6 @@
 import ../plane/point { Segment }
 import ../plane/ring { Ring }
+import ./blade { Blade }
 import ./element { orders_per_stress }
 import ./shape_helpers { bar, body_of, disc, grain, node_at, orders_at, peak_orders }
 import ./snip { snipped }
@@ -51,7 +52,7 @@ test "one side of a thin neck is never taken to have sunk into the other" {
   plank = body_of([bar(0.0, 0.0, 0.4, 0.2)])
   across = 0.2 + F64(each(0..5)) * grain / 5.0
   blade = Segment { from: Point(across, -0.1), to: Point(across, 0.185 - each(0.5, 0.8) * grain) }
-  var body = snipped(plank, blade)?.body else panic("the blade missed")
+  var body = snipped(plank, Blade { line: blade })?.body else panic("the blade missed")
   var contacts = Contacts(body)
 
   // The slit is pulled wide open, and then let go.

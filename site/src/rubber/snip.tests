@@ -1,16 +1,18 @@
+import ../plane/point { Point, Segment }
 import ./shape_helpers { bar, body_of, grain, orders_at, peak_orders, stretch }
 
 fn plank() -> Body { body_of([bar(0.0, 0.0, 0.8, 0.3)]) }
 
 fn cut(body: Body, from: Point, to: Point) -> Body {
-  snipped(body, Segment { from, to })?.body else panic("the blade missed")
+  snipped(body, Blade { line: Segment { from, to } })?.body else panic("the blade missed")
 }
 
 fn area_of(body: Body) -> F64 {
   body.mesh.triangles.sum(triangle => triangle.area(body.mesh.nodes))
 }
 
-expect snipped(plank(), Segment { from: Point(0.0, -0.02), to: Point(0.8, -0.02) }) is none
+expect snipped(plank(), Blade { line: Segment { from: Point(0.0, -0.02), to: Point(0.8, -0.02) } })
+  is none
 
 test "a cut right across makes two pieces, and takes away only the slot" {
   halves = cut(plank(), Point(0.31, -0.1), Point(0.31, 0.4))
@@ -49,7 +51,7 @@ test "no snips add rubber, stress it, or leave any across the blade" (blades: Bl
   for (x1, y1, x2, y2) in blades {
     blade = Segment { from: place(x1, y1), to: place(x2, y2) }
     before = area_of(body)
-    body = snipped(body, blade)?.body else continue
+    body = snipped(body, Blade { line: blade })?.body else continue
     expect -1e-6 < before - area_of(body) < 3.0 * grain * (blade.length() + 3.0 * grain)
     expect body.rim.all(edge => edge.segment(body.positions).crossing(blade) is none)
     for _ in 0..200 { body.step(Point {}) }
@@ -71,7 +73,8 @@ test "a slit that leaves a neck keeps it, and one that would leave a hair goes r
 test "no snips leave two parts joined by a single node" (blades: Blades) {
   var body = plank()
   for (x1, y1, x2, y2) in blades {
-    body = snipped(body, Segment { from: place(x1, y1), to: place(x2, y2) })?.body else continue
+    body = snipped(body, Blade { line: Segment { from: place(x1, y1), to: place(x2, y2) } })?.body
+      else continue
     expect Set.of(body.rim.map(edge => edge.from)).size == body.rim.size
   }
 }
