@@ -8,7 +8,6 @@ import ../plane/rect { Rect }
 import ../rubber/blade { Blade }
 import ../rubber/body { Body, top_speed }
 import ../rubber/contact { Contacts, keep_inside, steps_per_search }
-import ../rubber/piece { Piece, pieces_of }
 import ../rubber/snip { snipped }
 import ./carriage { Carriage, carriages }
 import ./fitting { Fitting }
@@ -79,12 +78,14 @@ pub fn Bench.set_rig(edit self, rig: Rig) {
     :threads => threads(@body, @rail_y())
   }
 
-  @recovery = @recovery.refitted(@body, piece => @is_anchored(piece))
+  @restart_recovery()
 }
 
-fn Bench.is_anchored(self, piece: Piece) -> Bool {
-  @seats.any(seat => seat.piece == piece)
-    or (@rig == :pins and @mounts.any(mount => mount.is_on(piece)))
+fn Bench.restart_recovery(edit self) {
+  @recovery.restart(piece => {
+    @seats.any(seat => seat.piece == piece)
+      or (@rig == :pins and @mounts.any(mount => mount.is_on(piece)))
+  })
 }
 
 fn Bench.rail_y(self) -> F64 { @word_bounds.top - rail_height }
@@ -141,7 +142,7 @@ pub fn Bench.clamp_pinches(edit self) { @hands.clamp_pinches() }
 pub fn Bench.lift(edit self, pointer: Int) {
   if @hands.blade_of(pointer) is some(drawn) {
     @snip(Blade(@body, drawn))
-    @recovery = @recovery.refitted(@body, piece => @is_anchored(piece))
+    @restart_recovery()
   }
 
   @hands.lift(pointer)
@@ -162,8 +163,8 @@ fn Bench.snip(edit self, blade: Blade) {
   @contacts = Contacts(cut.body)
   @mounts = @mounts.filter_map(mount => mount.refitted(cut))
   @carriages = @carriages.filter_map(carriage => carriage.refitted(cut))
-  pieces = pieces_of(cut.body)
-  @seats = @seats.filter_map(seat => seat.refitted(cut.body, pieces))
+  @seats = @seats.filter_map(seat => seat.refitted(cut))
+  @recovery = @recovery.refitted(cut)
   @hands.refit(cut)
   @body = cut.body
 }

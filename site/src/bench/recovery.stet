@@ -6,6 +6,7 @@ import ../plane/point { Point }
 import ../rubber/body { Body }
 import ../rubber/contact { Contacts }
 import ../rubber/piece { Piece, pieces_of }
+import ../rubber/snip { Cut }
 import ./bench { ticks_per_second }
 import ./hand { finger_radius }
 
@@ -43,15 +44,18 @@ pub fn Recovery.new(body: Body) -> Recovery {
   Recovery { forms }
 }
 
-// Starts afresh after a snip or a change of rig.
-pub fn Recovery.refitted(self, body: Body, is_anchored: fn(Piece) -> Bool) -> Recovery {
-  var refitted = Recovery(body)
-  for edit form in refitted.forms {
-    form.is_anchored = is_anchored(form.piece)
-    form.is_cut = not @forms.any(before => not before.is_cut and before.outline == form.outline)
-  }
-
+// After a snip, a piece counts as cut unless this and every earlier one have left it whole.
+pub fn Recovery.refitted(self, cut: Cut) -> Recovery {
+  uncut = @forms.filter_map(form => if form.is_cut { none } else { cut.left_whole(form.piece) })
+  var refitted = Recovery(cut.body)
+  for edit form in refitted.forms { form.is_cut = not uncut.has(form.piece) }
   refitted
+}
+
+// Starts the wait afresh, once the scissors or a change of rig may have changed what holds a piece.
+pub fn Recovery.restart(edit self, is_anchored: fn(Piece) -> Bool) {
+  for edit form in @forms { form.is_anchored = is_anchored(form.piece) }
+  @interrupt()
 }
 
 pub fn Recovery.interrupt(edit self) {

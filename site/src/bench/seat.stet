@@ -4,6 +4,7 @@ import bytes { Bytes }
 import ../plane/point { Point }
 import ../rubber/body { Body }
 import ../rubber/piece { Piece, pieces_of }
+import ../rubber/snip { Cut }
 import ./rig { Squeeze }
 
 // The pull on a node of the rim, for each em that it's out of place, and for each beyond its play.
@@ -34,20 +35,14 @@ pub Seat is Bytes
 // `play` is how far any spot on a capital can stray from its place.
 pub fn seats(body: Body, play: F64) -> List<Seat> {
   pieces_of(body).map(piece => Seat {
-    outline: outline_of(piece, body),
+    outline: piece.outline(body),
     play: play * min(piece.size() / capital_size, 1.0).powi(2),
     piece,
   })
 }
 
-fn outline_of(piece: Piece, body: Body) -> List<Point> {
-  piece.rim.map(edge => body.mesh.nodes[edge.from])
-}
-
-// The same seat after a snip, among the pieces that are left, unless its own was cut.
-pub fn Seat.refitted(self, body: Body, pieces: [Piece]) -> Seat? {
-  Seat { ..self, piece: try pieces.first_where(piece => outline_of(piece, body) == @outline) }
-}
+// The same seat after a snip, unless its piece was cut.
+pub fn Seat.refitted(self, cut: Cut) -> Seat? { Seat { ..self, piece: try cut.left_whole(@piece) } }
 
 pub fn Seat.yield_to(edit self, body: Body, hands: [Point]) {
   is_in_hand = hands.any(hand => {

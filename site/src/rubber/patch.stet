@@ -57,7 +57,7 @@ pub fn Patch.seed(self) -> Int { @members[0].node }
 // The same patch after a snip, unless its spot was cut away. It keeps to its own piece, though one
 // that was cut off earlier may have been cast nearer to the spot.
 pub fn Patch.refitted(self, cut: Cut) -> Patch? {
-  own = cut.remains_of_piece(@seed())
+  own = cut.remains_of(@seed()).flat_map(piece => piece.nodes)
   seed = try own.min_by(node => @spot.distance_to(cut.body.mesh.nodes[node]))
   Patch.grown_from(cut.body, seed, @spot, @radius)
 }

@@ -18,6 +18,11 @@ pub fn pieces_of(body: Body) -> List<Piece> {
 
 pub fn Piece.size(self) -> F64 { max(@bounds.width(), @bounds.height()) }
 
+// Where the nodes of its rim were cast.
+pub fn Piece.outline(self, body: Body) -> List<Point> {
+  @rim.map(edge => body.mesh.nodes[edge.from])
+}
+
 // With no load on it, in square ems.
 pub fn Piece.area(self, body: Body) -> F64 {
   @rim.sum(edge => body.mesh.nodes[edge.from].cross(body.mesh.nodes[edge.to])) / 2.0
