@@ -4,7 +4,7 @@ import ./bench/crumbs { crumb_nodes }
 import ./bench/frame { Frame, frame_of }
 import ./bench/frozen { FrozenTable, Table }
 import ./bench/hands { Tool }
-import ./bench/print { Print, can_print, print_of }
+import ./bench/print { Print, PrintOffer, print_of }
 import ./bench/rig { Percent, Rig }
 import ./bench/steps { Comeback, Steps }
 import ./lettering/typeface { Typeface }
@@ -237,20 +237,10 @@ export fn Engine.redo(edit self, filters: Filters) -> Controls? {
   @bring_back(try @steps.redo(@table(), filters))
 }
 
-// What a frozen table has to print.
-pub type Remains = nothing | only_crumbs | letters
-
-pub table has_print(remains: Remains, leaves_out_crumbs: Bool) -> Bool {
-  :nothing     | _    => false
-  :only_crumbs | true => false
-  _            | _    => true
-}
-
 // Returns none if the file can't be read.
-export fn remains_in(file: [u8]) -> Remains? {
+export fn print_offer(file: [u8]) -> PrintOffer? {
   table = (try FrozenTable.unpacked(file)).table
-  if table.bench.body.positions.is_empty() { return :nothing }
-  if can_print(table.bench.body, crumb_nodes(table)) { :letters } else { :only_crumbs }
+  PrintOffer(table.bench.body, crumb_nodes(table))
 }
 
 // Returns none if the file can't be read, or has nothing to print.
@@ -265,8 +255,8 @@ export fn print(file: [u8], leaves_out_crumbs: Bool) -> Print? {
   }
 
   // The page offers a print just when there is one.
-  claim if remains_in(file) returns found {
-    (result is not none) == (found is some(remains) and has_print(remains, leaves_out_crumbs))
+  claim if print_offer(file) returns found {
+    (result is not none) == (found is some(offer) and offer.has(leaves_out_crumbs))
   }
 
   frozen = try FrozenTable.unpacked(file)

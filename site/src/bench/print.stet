@@ -16,11 +16,22 @@ const border = F64(margin) + hairline / 2.0
 
 pub data Print { width: Size, height: Size, frame: Frame }
 
-// `left_out` has all the nodes of any pieces that aren't to be printed.
-pub fn can_print(body: Body, left_out: Set<Int>) -> Bool {
-  claim result == any node in 0..body.positions.size { not left_out.has(node) }
+// Which prints there are of some rubber.
+pub data PrintOffer { with_crumbs: Bool, without_crumbs: Bool }
 
-  not places_left(body, left_out).is_empty()
+// `crumbs` has all of the crumbs' nodes.
+pub fn PrintOffer.new(body: Body, crumbs: Set<Int>) -> PrintOffer {
+  claim result.with_crumbs == (body.positions.size > 0)
+  claim result.without_crumbs == any node in 0..body.positions.size { not crumbs.has(node) }
+
+  PrintOffer {
+    with_crumbs: not body.positions.is_empty(),
+    without_crumbs: not places_left(body, crumbs).is_empty(),
+  }
+}
+
+pub fn PrintOffer.has(self, leaves_out_crumbs: Bool) -> Bool {
+  if leaves_out_crumbs { @without_crumbs } else { @with_crumbs }
 }
 
 fn places_left(body: Body, left_out: Set<Int>) -> List<Point> {
@@ -32,10 +43,11 @@ fn places_left(body: Body, left_out: Set<Int>) -> List<Point> {
   places
 }
 
-// Returns none if there's no rubber to print. The stresses are still those of the whole body, so
-// leaving a piece out changes no other's bands.
+// Returns none if there's no rubber to print. `left_out` has all the nodes of any pieces that
+// aren't to be printed. The stresses are still those of the whole body, so no other piece's bands
+// change.
 pub fn print_of(body: Body, filters: Filters, left_out: Set<Int> = Set()) -> Print? {
-  claim (result is not none) == can_print(body, left_out)
+  claim (result is not none) == any node in 0..body.positions.size { not left_out.has(node) }
   claim if left_out.is_empty() { (result is none) == body.positions.is_empty() }
   claim if result is some(print) {
     max(print.width, print.height) == 3000 and print.frame.fittings.is_empty()

@@ -92,6 +92,6 @@ test "there's no print if everything is left out" {
   stem = boxes_of(table)[0]
   for down in [0.25, 0.5, 0.75] { snip_across(edit table.bench, stem, down) }
   (body, crumbs) = (table.bench.body, crumb_nodes(table))
-  expect can_print(body, Set()) and not can_print(body, crumbs)
+  expect PrintOffer(body, crumbs) == PrintOffer { with_crumbs: true, without_crumbs: false }
   expect print_of(body, Filters {}, left_out: crumbs) is none
 }

@@ -4,7 +4,8 @@ import icons { Icon }
 import page
 import widgets/dialog
 import widgets/toasts
-import ../engine { Remains, has_print }
+import ../bench/print { PrintOffer }
+import ../engine
 import ./draw { png_of }
 import ./shortcuts { is_undo_key }
 import ./studio
@@ -149,12 +150,12 @@ pub view Album() {
   <toasts.ToastList/>
 }
 
-type Contents = unread | missing | unreadable | ready(file: List<u8>, remains: Remains)
+type Contents = unread | missing | unreadable | ready(file: List<u8>, offer: PrintOffer)
 
 fn contents_of(still: Still) -> Contents {
   table = still.table else return :missing
   file = await Files.read_bytes(table) else return :unreadable
-  :ready(file, engine.remains_in(file) else return :unreadable)
+  :ready(file, engine.print_offer(file) else return :unreadable)
 }
 
 // Reading a table takes only a moment, so a button waits for that, and doesn't start out disabled.
@@ -167,12 +168,10 @@ view Opened(still: Still) {
     :unread | :ready(_, _) => ""
   }
 
-  fn is_printable(without_crumbs: Bool) -> Bool {
-    match @contents {
-      :unread => true
-      :missing | :unreadable => false
-      :ready(_, remains) => has_print(remains, without_crumbs)
-    }
+  live offer = match @contents {
+    :unread => PrintOffer { with_crumbs: true, without_crumbs: true }
+    :missing | :unreadable => PrintOffer { with_crumbs: false, without_crumbs: false }
+    :ready(_, offered) => offered
   }
 
   task read { @contents = await contents_of(still) }
@@ -207,14 +206,14 @@ view Opened(still: Still) {
     <div class="row">
       <button class="primary" on.click={Files.download(still.file)}>"Save as PNG"</button>
       <div class="row">
-        <button disabled={not is_printable(@leaves_out_crumbs)} on.click={await save_letters()}>
+        <button disabled={not @offer.has(@leaves_out_crumbs)} on.click={await save_letters()}>
           "Save letters only"
         </button>
         <label>
           <input
             type="checkbox"
             checked={edit @leaves_out_crumbs}
-            disabled={not is_printable(false)}
+            disabled={not @offer.with_crumbs}
           />
           "Leave out crumbs"
         </label>
