@@ -147,9 +147,9 @@ canvas:not(:focus-visible) ~ :is(.aim, .keys) { display: none }
 
 .freezing:empty { padding: 0 }
 
-dialog.still { width: min(64rem, 94vw); max-width: none }
-.still img { display: block; width: 100%; max-height: 70dvh; margin-bottom: 1rem; object-fit: contain }
-.still label { margin-right: 0.8rem }
+dialog.opened { width: min(64rem, 94vw); max-width: none }
+.opened img { display: block; width: 100%; max-height: 70dvh; margin-bottom: 1rem; object-fit: contain }
+.opened label { margin-right: 0.8rem }
 .excuse { margin: 0; color: var(--muted-foreground) }
 .excuse:not(:empty) { margin-bottom: 1rem }
 

@@ -1,7 +1,9 @@
 import site
-import ./page/album { Album, FreezeButton }
-import ./page/controls { LoadControls, ToolControls, WordControls }
+import widgets/toasts
+import ./page/album_strip { AlbumStrip }
+import ./page/controls { FreezeButton, LoadControls, ToolControls, WordControls }
 import ./page/filter_controls { FilterControls }
+import ./page/picture_dialog { PictureDialog }
 import ./page/shortcuts { is_freeze_key, is_undo_key }
 import ./page/stage { Stage }
 import ./page/studio
@@ -9,12 +11,12 @@ import ./page/studio
 const config = site.Config { base: "./", wasm: ["site/src/engine"] }
 
 fn obey_shortcut(event: KeyEvent) {
-  if is_freeze_key(event) { album.freeze() }
+  if is_freeze_key(event) { studio.freeze() }
   if not is_undo_key(event) { return }
 
   // The browser's own undo would edit the word, and so recast it.
   event.prevent_default()
-  if album.is_open { return }
+  if picture_dialog.is_open { return }
   if event.shift { studio.redo() } else { studio.undo() }
 }
 
@@ -30,7 +32,9 @@ view Page() {
     </header>
     <div class="workbench">
       <Stage/>
-      <Album/>
+      <AlbumStrip/>
+      <PictureDialog/>
+      <toasts.ToastList/>
     </div>
     <div class="controls">
       <ToolControls/>

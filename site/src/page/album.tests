@@ -1,7 +1,7 @@
 import random
 import test_tabs { BrowserTab, becomes_true, css, open_tab, wait }
 import ../light/polariscope { Color }
-import ./album_helpers { saved_picture, saved_print, thaw }
+import ./album_helpers { freeze, saved_picture, saved_print, thaw }
 import ./canvas_helpers { canvas, color_at }
 import ./gesture_helpers { point_at }
 import ./png_helpers { Image }
@@ -102,7 +102,7 @@ fn thumbnails(tab: BrowserTab) -> List<Text> {
 fn freeze_word(tab: BrowserTab, word: Str) {
   tab.type("Your word", word)
   wait(50ms)
-  album_helpers.freeze(tab, by_button: true)
+  freeze(tab, by_button: true)
 }
 
 test "a frozen picture outlasts a reload, pixel for pixel" {

@@ -30,6 +30,17 @@ pub view WordControls() {
   </div>
 }
 
+pub view FreezeButton() {
+  <button
+    class="primary"
+    aria-keyshortcuts="F"
+    disabled={not studio.can_freeze}
+    on.click={studio.freeze()}
+  >
+    <Icon name={icons.snowflake}/>"Freeze"
+  </button>
+}
+
 pub view LoadControls() {
   <section aria-label="Load">
     <h2>"Load"</h2>

@@ -22,6 +22,8 @@ var requests: List<Request> = []
 
 pub live has_requests = not @requests.is_empty()
 
+pub live can_freeze = @refusal is none and not @text.is_blank()
+
 pub var can_undo = false
 pub var can_redo = false
 
@@ -95,6 +97,10 @@ pub fn set_load(percent: Percent) {
 pub fn set_tool(chosen: Tool) {
   end_typing()
   @tool = chosen
+}
+
+pub fn freeze() {
+  if @can_freeze { ask(:freeze) }
 }
 
 pub fn undo() {
