@@ -119,8 +119,9 @@ fn Engine.lift(edit self, pointer: Int) {
   if @bench.is_reworked_since(before.bench) { @add_step(before) }
 }
 
-fn Engine.add_step(edit self, take before: Table) {
-  @steps.add(before)
+// Only a thaw gives `filters`, which are the angles from before it.
+fn Engine.add_step(edit self, take before: Table, filters: Filters? = none) {
+  @steps.add(before, filters)
   @before_clamps.clear()
 }
 
@@ -212,7 +213,7 @@ export fn Engine.thaw(edit self, file: [u8], filters: Filters) -> Controls? {
 
   var frozen = try FrozenTable.unpacked(file)
   frozen.table.bench.clamp_pinches()
-  @steps.add(@table(), filters)
+  @add_step(@table(), filters: filters)
   @bring_back(Comeback { table: frozen.table, filters: frozen.filters })
 }
 

@@ -1,45 +1,47 @@
 // The tables that Undo and Redo can bring back.
-import extra/undo { History }
 import ../light/filters { Filters }
 import ./frozen { Table }
 
 const most_steps = 30
 
-// `is_thawed` says that the step which led to this table was a thaw.
-data Version { table: Table, filters: Filters?, is_thawed: Bool }
-
-pub type Steps { history: History<Version>, is_thawed: Bool = false }
-  claim @history.max_steps == most_steps
-
-pub fn Steps.new() -> Steps { Steps { history: History<Version>.new(most_steps) } }
-
-pub fn Steps.can_undo(self) -> Bool { @history.can_undo() }
-pub fn Steps.can_redo(self) -> Bool { @history.can_redo() }
-
-// `before` is the table that Undo will bring back. Only a thaw turns the filters, so only a thaw
-// gives the angles that they had.
-pub fn Steps.add(edit self, take before: Table, filters: Filters? = none) {
-  @history.record(Version { table: before, filters, is_thawed: @is_thawed })
-  @is_thawed = filters is not none
-}
-
-// A table that's coming back. If there are no filters, they're to be left alone.
+// A table to bring back. Only a thaw turns the filters, so it has angles just if its step was one.
 pub data Comeback { table: Table, filters: Filters? }
+
+// The last of each list is the next to come back.
+pub type Steps { undos: List<Comeback> = [], redos: List<Comeback> = [] }
+  claim @undos.size + @redos.size <= most_steps
+
+pub fn Steps.new() -> Steps { Steps {} }
+
+pub fn Steps.can_undo(self) -> Bool { not @undos.is_empty() }
+pub fn Steps.can_redo(self) -> Bool { not @redos.is_empty() }
+
+// `before` is the table that Undo will bring back, and a thaw gives the angles from before it too.
+pub fn Steps.add(edit self, take before: Table, filters: Filters?) {
+  if @undos.size == most_steps { _ = @undos.remove(0) }
+  @undos.push(Comeback { table: before, filters })
+  @redos.clear()
+}
 
 // Each of these is given the table and filters that there are now, for the other to bring back.
 pub fn Steps.undo(edit self, take table: Table, filters: Filters) -> Comeback? {
-  was_thawed = @is_thawed
-  var version = Version { table, filters, is_thawed: was_thawed }
-  if not @history.undo(edit version) { return none }
-  @is_thawed = version.is_thawed
-  Comeback { table: version.table, filters: if was_thawed { version.filters } else { none } }
+  trade(edit @undos, edit @redos, table, filters)
 }
 
 pub fn Steps.redo(edit self, take table: Table, filters: Filters) -> Comeback? {
-  var version = Version { table, filters, is_thawed: @is_thawed }
-  if not @history.redo(edit version) { return none }
-  @is_thawed = version.is_thawed
-  Comeback { table: version.table, filters: if @is_thawed { version.filters } else { none } }
+  trade(edit @redos, edit @undos, table, filters)
+}
+
+// Takes a step off one list, and puts its reverse on the other. That has angles if the step did.
+fn trade(
+  edit from: List<Comeback>,
+  edit to: List<Comeback>,
+  take table: Table,
+  filters: Filters,
+) -> Comeback? {
+  comeback = try from.pop()
+  to.push(Comeback { table, filters: comeback.filters.map(_ => filters) })
+  comeback
 }
 
 pub spec fn Steps.answer_to_undo(self, table: Table, filters: Filters) -> Comeback? {
@@ -54,7 +56,7 @@ pub spec fn Steps.answer_to_redo(self, table: Table, filters: Filters) -> Comeba
 
 pub spec fn Steps.after_step(self, before: Table, filters: Filters?) -> Steps {
   var steps = self
-  steps.add(before, filters: filters)
+  steps.add(before, filters)
   steps
 }
 
