@@ -3,7 +3,7 @@ import ./bench/bench { Bench, ticks_per_second }
 import ./bench/crumbs { crumb_nodes }
 import ./bench/frame { Frame, frame_of }
 import ./bench/frozen { FrozenTable, Table }
-import ./bench/hands { Tool }
+import ./bench/hand { Tool }
 import ./bench/print { Print, PrintOffer, print_of }
 import ./bench/rig { Percent, Rig }
 import ./bench/steps { Comeback, Steps }

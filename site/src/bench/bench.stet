@@ -10,9 +10,10 @@ import ../rubber/body { Body, top_speed }
 import ../rubber/contact { Contacts, keep_inside, steps_per_search }
 import ../rubber/snip { snipped }
 import ./carriage { Carriage, carriages }
+import ./fingers { Pinch }
 import ./fitting { Fitting }
-import ./hand { Pinch }
-import ./hands { Hands, Tool }
+import ./hand { Tool }
+import ./hands { Hands }
 import ./mount { Mount, pins, threads }
 import ./recovery { Recovery, ticks_before_slipping }
 import ./rig { Percent, Rig, Squeeze, jaws }
@@ -140,7 +141,7 @@ pub fn Bench.cancel_all(edit self) { @hands.cancel_all() }
 pub fn Bench.clamp_pinches(edit self) { @hands.clamp_pinches() }
 
 pub fn Bench.lift(edit self, pointer: Int) {
-  if @hands.blade_of(pointer) is some(drawn) {
+  if @hands.line_drawn_by(pointer) is some(drawn) {
     @snip(Blade(@body, drawn))
     @restart_recovery()
   }

@@ -1,132 +1,85 @@
-// The two things that a hand does to rubber. It has only so much strength, so however far it's
-// moved, it can't tear a letter or force one through another.
+// One pointer that's down on the table, or one clamp that a pointer has left behind.
 import bytes { Bytes }
-import math { pi }
 import ../plane/point { Point, Segment }
-import ../rubber/body { Body, top_speed }
-import ../rubber/patch { Patch, Pose }
+import ../rubber/body { Body }
 import ../rubber/snip { Cut }
+import ./clamp { Clamp }
+import ./fingers { Fingertip, Pinch }
+import ./fitting { Fitting }
 
-pub const finger_radius = 0.06
+pub type Tool = pinch | clamp | snip
 
-const strength = 0.04
-const arm_stiffness = 0.3
+// `reach` is from the pointer to the spot that it took hold of.
+type Deed = holding(pinch: Pinch, reach: Point) | shoving(Fingertip) | aiming(from: Point)
 
-fn pull(from: Point, to: Point) -> Point { ((to - from) * arm_stiffness).limited_to(strength) }
+// A clamp that has been left on the rubber has no pointer.
+pub type Hand { pub pointer: Int?, pub readonly tool: Tool, pub place: Point, deed: Deed }
+  claim (@deed is :aiming(_)) == (@tool == :snip)
 
-const grip_radius = 0.1
-const pad_radius = 0.035
+pub Hand is Bytes
 
-// A pinch squeezes a thicker stroke harder, up to the width of a stem.
-const pinch_pressure = 0.04
-const stem_width = 0.2
-const steps_to_close = 500.0
-
-// How much a grip resists speed, as a multiple of its firmness.
-const grip_damping = 2.5
-
-// A finger and thumb, which squeeze a stroke from both sides and carry it about.
-pub type Pinch {
-  grip: Patch,
-  finger: Patch,
-  thumb: Patch,
-  turn: Point,
-  full_force: F64,
-  force: F64 = 0.0,
+// Returns none for a clamp that has no rubber to hold.
+pub fn Hand.pressing(body: Body, pointer: Int, tool: Tool, place: Point) -> Hand? {
+  Hand { pointer, tool, place, deed: try deed_for(body, tool, place) }
 }
 
-pub Pinch is Bytes
+fn deed_for(body: Body, tool: Tool, place: Point) -> Deed? {
+  if tool == :snip { return :aiming(place) }
+  if Pinch.at(body, place) is some(pinch) { return :holding(pinch, pinch.place(body) - place) }
+  if tool == :pinch { :shoving(Fingertip { place }) } else { none }
+}
 
-// Returns none if there's no rubber within a finger's reach.
-pub fn Pinch.at(body: Body, point: Point) -> Pinch? {
-  triangle =
-    try body.mesh.triangles.min_by(triangle => triangle.middle(body.positions).distance_to(point))
-  inside = triangle.middle(body.positions)
-  if inside.distance_to(point) > finger_radius + body.grain { return none }
+// Its pinch or clamp, if it has one, with its reach and the place that it was dragged to.
+pub spec fn Hand.holds(self) -> List<(Pinch, Point, Point)> {
+  if @deed is :holding(pinch, reach) { [(pinch, reach, @place)] } else { [] }
+}
 
-  (one_side, other_side) = try shortest_chord(body, inside)
-  grip = try Patch.around(body, triangle.middle(body.mesh.nodes), grip_radius)
-  Pinch {
-    turn: grip.pose(body).turn,
-    grip,
-    finger: try Patch.around(body, one_side, pad_radius),
-    thumb: try Patch.around(body, other_side, pad_radius),
-    full_force: pinch_pressure * min(one_side.distance_to(other_side), stem_width),
+// It's a clamp from the press that puts it on.
+pub fn Hand.clamp(self, body: Body) -> Clamp? {
+  if @tool == :clamp and @deed is :holding(pinch, _) {
+    Clamp { span: pinch.span(body) }
+  } else {
+    none
   }
 }
 
-const chord_directions = 24
-
-// The ends of the shortest line across the rubber through a point, in the rubber as it was cast.
-fn shortest_chord(body: Body, point: Point) -> (Point, Point)? {
-  angles = List.filled_by(chord_directions, i => pi * F64(i) / F64(chord_directions))
-  chords = angles.filter_map(angle => chord(body, point, Point(angle.cos(), angle.sin())))
-  chords.min_by(((from, to)) => from.distance_to(to))
+// Turns a pinch into a clamp that's been let go.
+pub fn Hand.clamped(self) -> Hand {
+  if @deed is :holding(_, _) { Hand { ..self, pointer: none, tool: :clamp } } else { self }
 }
 
-fn chord(body: Body, point: Point, way: Point) -> (Point, Point)? {
-  (try way_out(body, point, way), try way_out(body, point, -way))
+// The line that it has drawn, if it has the scissors.
+pub fn Hand.drawn_line(self) -> Segment? {
+  if @deed is :aiming(from) { Segment { from, to: @place } } else { none }
 }
 
-fn way_out(body: Body, from: Point, way: Point) -> Point? {
-  ray = Segment { from, to: from + way }
-  var exit: Point? = none, least = F64.infinity()
-  for edge in body.rim {
-    segment = edge.segment(body.positions)
-    distance = ray.crossing(segment) else continue
-    if distance >= least { continue }
-    least = distance
-    exit = edge.segment(body.mesh.nodes).at(segment.share_at(ray.at(distance)))
-  }
-
-  exit
+pub fn Hand.refitted(self, cut: Cut) -> Hand? {
+  :holding(pinch, reach) = @deed else return self
+  Hand { ..self, deed: :holding(try pinch.refitted(cut), reach) }
 }
 
-pub fn Pinch.refitted(self, cut: Cut) -> Pinch? {
-  Pinch {
-    ..self,
-    grip: try @grip.refitted(cut),
-    finger: try @finger.refitted(cut),
-    thumb: try @thumb.refitted(cut),
+pub fn Hand.act(edit self, edit body: Body) {
+  match edit @deed {
+    :holding(pinch, reach) => pinch.act(edit body, @place + reach)
+    :shoving(fingertip) => fingertip.act(edit body, @place)
+    :aiming(_) => {}
   }
 }
 
-pub fn Pinch.place(self, body: Body) -> Point { @grip.pose(body).place }
-
-// From the finger to the thumb.
-pub fn Pinch.span(self, body: Body) -> Segment {
-  Segment { from: @finger.pose(body).place, to: @thumb.pose(body).place }
-}
-
-pub fn Pinch.act(edit self, edit body: Body, goal: Point) {
-  pose = @grip.pose(body)
-  steadying = @grip.velocity(body) * (grip_damping * @grip.firmness)
-  force = pull(pose.place, goal - steadying / arm_stiffness)
-  torque = @grip.torque(pose, Pose { place: goal, turn: @turn }, @grip.firmness / 20.0)
-  @grip.load(edit body, pose, force, torque)
-
-  @force = min(@force + @full_force / steps_to_close, @full_force)
-  (finger, thumb) = (@finger.pose(body), @thumb.pose(body))
-  squeeze = (thumb.place - finger.place).unit() * @force
-  @finger.load(edit body, finger, squeeze)
-  @thumb.load(edit body, thumb, -squeeze)
-}
-
-const finger_stiffness = 2.0
-const finger_drag = 16.0
-
-// A round fingertip, which slides over the table and shoves what it meets.
-pub data Fingertip { place: Point }
-
-pub fn Fingertip.act(edit self, edit body: Body, goal: Point) {
-  var force = pull(@place, goal)
-  for edge in body.rim {
-    offset = body.foreseen[edge.from] - @place
-    if offset.length_squared() >= finger_radius * finger_radius { continue }
-    shove = (offset.unit() * finger_radius - offset) * finger_stiffness
-    body.forces[edge.from] += shove
-    force -= shove
+// Where its pinch, clamp or fingertip is, which may lag behind the pointer.
+pub fn Hand.touch(self, body: Body) -> Point? {
+  match @deed {
+    :holding(pinch, _) => pinch.place(body)
+    :shoving(fingertip) => fingertip.place
+    :aiming(_) => none
   }
+}
 
-  @place += (force / finger_drag).limited_to(top_speed * body.grain)
+pub fn Hand.fitting(self, body: Body) -> Fitting {
+  match @deed {
+    :holding(pinch, _) if @tool == :clamp => :clamp(pinch.span(body))
+    :holding(pinch, _) => :pinch(pinch.span(body))
+    :shoving(fingertip) => :fingertip(fingertip.place)
+    :aiming(from) => :blade(Segment { from, to: @place })
+  }
 }

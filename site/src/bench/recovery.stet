@@ -8,7 +8,7 @@ import ../rubber/contact { Contacts }
 import ../rubber/piece { Piece, pieces_of }
 import ../rubber/snip { Cut }
 import ./bench { ticks_per_second }
-import ./hand { finger_radius }
+import ./fingers { finger_radius }
 
 // Long enough for the jaws to open, and for a flick to die down.
 pub const ticks_before_slipping = ticks_per_second * 3 / 2

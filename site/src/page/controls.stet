@@ -1,6 +1,6 @@
 // The fields, buttons and sliders round the canvas.
 import icons { Icon }
-import ../bench/hands { Tool }
+import ../bench/hand { Tool }
 import ../bench/rig { Rig }
 import ../lettering/typeface { Typeface }
 import ./studio

@@ -2,9 +2,9 @@
 import browser
 import math { tau }
 import ../bench/clamp { Clamp, pad_radius, pads_round, wire_width }
+import ../bench/fingers { finger_radius }
 import ../bench/fitting { Fitting }
 import ../bench/frame { Frame }
-import ../bench/hand { finger_radius }
 import ../bench/print { Print }
 import ../light/contrast { gray_to_show }
 import ../light/picture { Picture }

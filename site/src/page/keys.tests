@@ -1,6 +1,6 @@
 // Whatever a mouse can do to the rubber, a keyboard can do too.
 import test_tabs { BrowserTab, css, wait }
-import ../bench/hands { Tool }
+import ../bench/hand { Tool }
 import ./album_helpers { photograph, saved_picture }
 import ./canvas_helpers { canvas, is_dark, is_vivid, scan }
 import ./image_helpers { pixels_apart }

@@ -1,6 +1,6 @@
 // What the player has chosen, and what the simulation has yet to hear of.
 import browser
-import ../bench/hands { Tool }
+import ../bench/hand { Tool }
 import ../bench/rig { Percent, Rig }
 import ../engine { Command, Controls, Order }
 import ../lettering/typeface { Typeface }
