@@ -1,5 +1,5 @@
-// The two things that a hand does to rubber. It has only so much strength, so however far it's
-// moved, it can't tear a letter or force one through another.
+// The two things that fingers do to rubber. They have only so much strength, so however far they're
+// moved, they can't tear a letter or force one through another.
 import bytes { Bytes }
 import math { pi }
 import ../plane/point { Point, Segment }
@@ -14,8 +14,9 @@ const arm_stiffness = 0.3
 
 fn pull(from: Point, to: Point) -> Point { ((to - from) * arm_stiffness).limited_to(strength) }
 
+// How much rubber a pinch carries by, and how much its finger and its thumb each press on.
 const grip_radius = 0.1
-const pad_radius = 0.035
+const squeeze_radius = 0.035
 
 // A pinch squeezes a thicker stroke harder, up to the width of a stem.
 const pinch_pressure = 0.04
@@ -49,8 +50,8 @@ pub fn Pinch.at(body: Body, point: Point) -> Pinch? {
   Pinch {
     turn: grip.pose(body).turn,
     grip,
-    finger: try Patch.around(body, one_side, pad_radius),
-    thumb: try Patch.around(body, other_side, pad_radius),
+    finger: try Patch.around(body, one_side, squeeze_radius),
+    thumb: try Patch.around(body, other_side, squeeze_radius),
     full_force: pinch_pressure * min(one_side.distance_to(other_side), stem_width),
   }
 }

@@ -51,6 +51,8 @@ fn draw_picture(pen: Pen, picture: Picture) {
   pen.put_image_data(image, picture.left, picture.top)
 }
 
+const pin_radius = 0.022
+
 fn draw_fitting(pen: Pen, fitting: Fitting, in_sight: Rect, backdrop: u8) {
   match fitting {
     :vise(jaws) => draw_vise(pen, jaws, in_sight)
@@ -62,7 +64,7 @@ fn draw_fitting(pen: Pen, fitting: Fitting, in_sight: Rect, backdrop: u8) {
       gray(gray_to_show(52, backdrop)),
     )
     :thread(line) => draw_thread(pen, line, backdrop)
-    :pin(place) => draw_disc(pen, place, pad_radius)
+    :pin(place) => draw_disc(pen, place, pin_radius)
     :blade(line) => draw_blade(pen, line)
     :pinch(span) => draw_pads(pen, span)
     :clamp(span) => draw_clamp(pen, Clamp { span })

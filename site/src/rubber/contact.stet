@@ -1,5 +1,5 @@
-// What happens where the rim touches other rubber, a wall or a fingertip. Everything is oiled, so
-// there's no friction to lock a stress in once its load has gone.
+// What happens where the rim touches other rubber or a wall. Everything is oiled, so there's no
+// friction to lock a stress in once its load has gone.
 import bytes { Bytes }
 import ../plane/grid { Grid }
 import ../plane/point { Point }
