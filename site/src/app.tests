@@ -1,7 +1,12 @@
 import test_tabs { css, open_tab, wait }
-import ./page/album_helpers { freeze }
+import ./light/polariscope { black }
+import ./page/album_helpers { freeze, saved_print }
 import ./page/canvas_helpers { canvas, is_dark, is_vivid, scan }
+import ./page/gesture_helpers { drag_pixels }
+import ./page/image_helpers { colored_pixels, inked_bounds }
+import ./page/png_helpers { read_png }
 import ./page/setup_helpers { open_unloaded }
+import ./plane/point { Point }
 
 with test_tabs
 
@@ -9,6 +14,25 @@ test "the page opens on a word that's full of color" {
   tab = open_tab("/")
   wait(1s)
   expect scan(tab).count(is_vivid) > 10
+}
+
+test "README.md's example, from typing a word to saving its print" {
+  set_time_limit(120s)
+  tab = open_tab("/")
+  tab.type("Your word", "HELLO")
+  wait(3s)
+  expect scan(tab).count(is_vivid) > 10
+  drag_pixels(tab, "Snip", Point(267.0, 334.0), Point(267.0, 334.0))
+  wait(1s)
+  freeze(tab, by_button: true)
+  file = saved_print(tab, "Picture 1: HELLO")
+  print = read_png(file.body)
+  expect file.name == "rainbow-letters-1-print.png" and print.width == 3000
+  expect inked_bounds(print, black).left == 150.0 and colored_pixels(print) > 100_000
+
+  // The click was a snip, since Undo takes that back and leaves the word.
+  tab.click("Undo")
+  expect tab.value("Your word") == "HELLO"
 }
 
 test "a word is dark until it's squeezed, and dark again when it's let go" {
